@@ -1,0 +1,110 @@
+// The logic of one decision, such as `gear_up and (low or not flaps_set)`.
+import scan
+
+// A condition is known by its position in `conditions`. One that's written twice has one position.
+pub type Expression { pub readonly conditions: List<Text>, root: Term }
+
+type Term = condition(Size) | negated(Term) | joined(Operator, List<Term>)
+
+// These are in order of precedence, from the loosest to the tightest.
+table Operator | word: Str | symbol: Str {
+  either       | "or"      | "||"
+  odd          | "xor"     | "^"
+  both         | "and"     | "&&"
+}
+
+const name_characters = ascii_set_where(c => c is 'a'..='z' | 'A'..='Z' | '0'..='9' | '_' | '.')
+
+pub fn parse(text: Str) -> Expression {
+  var input = scan.new(text), conditions = Map<Text, Size>()
+  root = parse_chain(edit input, edit conditions, 0) catch TooDeep(_) {
+    fail input.error("the expression is nested too deeply")
+  }
+
+  if input.skip_to_token() is not none { fail input.error("expected `and`, `or` or `xor`") }
+  Expression { conditions: conditions.keys(), root }
+}
+
+// Parses terms that are joined by the operator at this level of precedence, or by tighter ones.
+fn parse_chain(edit input: scan.Scanner, edit conditions: Map<Text, Size>, level: Size) -> Term {
+  max_depth 1999  // This keeps the stack from overflowing. Each parenthesis takes four levels.
+
+  operator = Operator.all.get(level) else return parse_operand(edit input, edit conditions)
+  var terms: List<Term> = [parse_chain(edit input, edit conditions, level + 1)]
+  while input.eat_keyword(operator.word, name_characters) or input.eat_token(operator.symbol) {
+    terms.push(parse_chain(edit input, edit conditions, level + 1))
+  }
+
+  if terms.size == 1 { terms.remove(0) } else { :joined(operator, terms) }
+}
+
+fn parse_operand(edit input: scan.Scanner, edit conditions: Map<Text, Size>) -> Term {
+  var is_negated = false
+  while input.eat_keyword("not", name_characters) or input.eat_token("!") {
+    is_negated = not is_negated
+  }
+
+  term = if input.eat_token("(") {
+    inner = parse_chain(edit input, edit conditions, 0)
+    input.expect_token(")")
+    inner
+  } else {
+    parse_condition(edit input, edit conditions)
+  }
+
+  if is_negated { :negated(term) } else { term }
+}
+
+fn parse_condition(edit input: scan.Scanner, edit conditions: Map<Text, Size>) -> Term {
+  _ = input.skip_to_token()
+  start = input.offset()
+  name = input.eat_word(name_characters)
+
+  // A constant would otherwise be taken for a condition, which no test could ever vary.
+  is_constant = name.is_empty() or name[0].is_digit() or name == "true" or name == "false"
+  if is_constant or Operator.all.any(operator => operator.word == name) {
+    fail input.error_at(start, "expected the name of a condition")
+  }
+
+  next_position = conditions.size
+  :condition(conditions.get_or_insert(name, next_position))
+}
+
+fn Term.evaluate(self, values: [Bool]) -> Bool {
+  match self {
+    :condition(position) => values[position]
+    :negated(term) => not term.evaluate(values)
+    :joined(:either, terms) => terms.any(term => term.evaluate(values))
+    :joined(:odd, terms) => terms.count(term => term.evaluate(values)) % 2 == 1
+    :joined(:both, terms) => terms.all(term => term.evaluate(values))
+  }
+}
+
+// `values` has a value for each of the conditions, in their order.
+pub fn Expression.outcome(self, values: [Bool]) -> Bool {
+  require values.size == @conditions.size
+
+  @root.evaluate(values)
+}
+
+// Returns the same values, apart from the one at `position`.
+pub fn flipped(values: [Bool], position: Size) -> List<Bool> {
+  require position < values.size
+  claim result.size == values.size
+  claim every at in 0..values.size { (result[at] != values[at]) == (at == position) }
+
+  var others = copy values
+  others[position] = not values[position]
+  others
+}
+
+// Returns the position of each condition that would change the outcome if it alone were flipped.
+pub fn Expression.deciding_conditions(self, values: [Bool]) -> List<Size> {
+  outcome = @outcome(values)
+  var deciding = List<Size>()
+  for position in 0..values.size {
+    if @outcome(flipped(values, position)) != outcome { deciding.push(position) }
+  }
+
+  deciding
+}
