@@ -1,0 +1,156 @@
+// Reads a plan: the decisions, the rigs, and the candidate tests with their predicted values.
+import json { Json }
+import time
+import ./expression { Expression }
+
+// Each of these is a position in one of the plan's lists.
+pub type DecisionId = Size
+pub type RigId = Size
+pub type TestId = Size
+
+// Names are printed and passed to the driver, which mustn't mistake one for an option.
+pub type Name = Text where is_name(it), "must be one line of text that doesn't begin with - or +"
+
+type Estimate = time.Seconds where it >= 0s, "can't be negative"
+
+pub data Plan { build: Text, decisions: List<Decision>, rigs: List<Rig>, tests: List<Test> }
+pub data Decision { name: Text, expression: Expression }
+pub data Condition { decision: DecisionId, position: Size }
+
+// The value of each of a decision's conditions, at one time that it's evaluated.
+pub data Vector { decision: DecisionId, values: List<Bool> }
+
+pub data Rig { name: Name, setups: List<Name>, reconfigure_time: Estimate = 10m }
+
+pub data Test {
+  name: Text,
+  setup: Name,
+  run_time: Duration,
+  predictions: List<Vector>,
+  // The conditions for which one of the predictions could be half of a pair.
+  shows: List<Condition>,
+}
+
+pub data InvalidPlan { message: Text }
+
+data WrittenPlan {
+  build: Name,
+  decisions: List<WrittenDecision>,
+  rigs: List<Rig>,
+  tests: List<WrittenTest>,
+}
+
+data WrittenDecision { name: Name, expression: Text }
+data WrittenTest { name: Name, setup: Name, seconds: Estimate = 1m, predicts: List<Prediction> }
+data Prediction { decision: Text, values: Map<Text, Bool> }
+
+WrittenPlan is Json
+Rig is Json { reconfigure_time as "reconfigure_seconds" }
+
+fn is_name(text: Str) -> Bool {
+  if text.is_blank() or text[0] is '-' | '+' { return false }
+  not text.char_list().any(c => c.is_unsafe_to_print())
+}
+
+pub fn parse(source: [u8]) -> Plan {
+  written = json.decode_strict<WrittenPlan>(source) catch e { fail InvalidPlan { message: "{e}" } }
+  if written.decisions.is_empty() { fail InvalidPlan { message: "there are no decisions" } }
+
+  decision_ids = positions_by_name("decisions", written.decisions.map(each => each.name))
+  _ = positions_by_name("rigs", written.rigs.map(rig => rig.name))
+  _ = positions_by_name("tests", written.tests.map(test => test.name))
+
+  decisions = written.decisions.map(each => parse_decision(each))
+  tests = written.tests.map(test => resolve_test(test, decisions, decision_ids))
+  for test in tests {
+    if not written.rigs.any(rig => rig.setups.has(test.setup)) {
+      fail InvalidPlan { message: "test {test.name}: no rig has the setup {test.setup}" }
+    }
+  }
+
+  Plan { build: written.build, decisions, rigs: written.rigs, tests }
+}
+
+fn positions_by_name(plural: Str, names: [Name]) -> Map<Text, Size> {
+  var positions = Map<Text, Size>()
+  for position, name in names {
+    if positions.has(name) {
+      fail InvalidPlan { message: "two {plural} are named {name}" }
+    }
+
+    positions[name] = position
+  }
+
+  positions
+}
+
+fn parse_decision(written: WrittenDecision) -> Decision {
+  parsed = expression.parse(written.expression) catch e {
+    fail InvalidPlan { message: "decision {written.name}: {e}" }
+  }
+
+  Decision { name: written.name, expression: parsed }
+}
+
+fn resolve_test(written: WrittenTest, decisions: [Decision], ids: Map<Text, DecisionId>) -> Test {
+  var predictions = Set<Vector>()
+  for prediction in written.predicts {
+    id = ids.get(prediction.decision) else fail InvalidPlan {
+      message: "test {written.name}: no decision is named {json.quote(prediction.decision)}",
+    }
+
+    values = decisions[id].ordered_values(prediction.values) catch mismatch {
+      fail InvalidPlan {
+        message: "test {written.name}, decision {decisions[id].name}: {mismatch.describe()}",
+      }
+    }
+
+    predictions.add(Vector { decision: id, values })
+  }
+
+  Test {
+    name: written.name,
+    setup: written.setup,
+    run_time: written.seconds,
+    predictions: predictions.keys(),
+    shows: conditions_shown_by(predictions.keys(), decisions),
+  }
+}
+
+fn conditions_shown_by(predictions: [Vector], decisions: [Decision]) -> List<Condition> {
+  var shown = Set<Condition>()
+  for vector in predictions {
+    for position in decisions[vector.decision].expression.deciding_conditions(vector.values) {
+      shown.add(Condition { decision: vector.decision, position })
+    }
+  }
+
+  shown.keys()
+}
+
+pub type Mismatch = missing(Text) | unknown(Text)
+
+pub fn Mismatch.describe(self) -> Text {
+  match self {
+    :missing(name) => "{name} has no value"
+    :unknown(name) => "{json.quote(name)} isn't one of its conditions"
+  }
+}
+
+// Puts named values in the order of the decision's conditions, which they have to match exactly.
+pub fn Decision.ordered_values(self, named: Map<Text, Bool>) -> List<Bool> {
+  for name, _ in named {
+    if not @expression.conditions.has(name) { fail Mismatch.unknown(name) }
+  }
+
+  @expression.conditions.map(name => named.get(name) else fail Mismatch.missing(name))
+}
+
+pub fn Plan.conditions_of(self, decision: DecisionId) -> List<Condition> {
+  count = @decisions[decision].expression.conditions.size
+  List.filled_by(count, position => Condition { decision, position })
+}
+
+pub fn Vector.flipped(self, position: Size) -> Vector {
+  Vector { decision: @decision, values: expression.flipped(@values, position) }
+}
