@@ -1,5 +1,5 @@
 // The runs that have ended, and the evidence pairs among them. Predictions never reach this module.
-import ./plan { Condition, RigId, TestId, Vector }
+import ./plan { Condition, Plan, RigId, TestId, Vector }
 
 pub data Evaluation { vector: Vector, outcome: Bool }
 pub data Run { test: TestId, rig: RigId, build: Text, passed: Bool, evaluations: List<Evaluation> }
@@ -175,4 +175,18 @@ pub fn Evaluation.partner(self, position: Size) -> Evaluation {
   }
 
   Evaluation { vector: @vector.flipped(position), outcome: not @outcome }
+}
+
+// Returns a text such as "up=T low=F -> F".
+pub fn Evaluation.describe(self, plan: Plan) -> Text {
+  var text = ""
+  for position, name in plan.decisions[@vector.decision].expression.conditions {
+    text.add("{name}={letter(@vector.values[position])} ")
+  }
+
+  "{text}-> {letter(@outcome)}"
+}
+
+fn letter(value: Bool) -> Str {
+  if value { "T" } else { "F" }
 }

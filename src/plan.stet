@@ -13,7 +13,14 @@ pub type Name = Text where is_name(it), "must be one line of text that doesn't b
 
 type Estimate = time.Seconds where it >= 0s, "can't be negative"
 
-pub data Plan { build: Text, decisions: List<Decision>, rigs: List<Rig>, tests: List<Test> }
+pub data Plan {
+  build: Text,
+  decisions: List<Decision>,
+  decision_ids: Map<Text, DecisionId>,
+  rigs: List<Rig>,
+  tests: List<Test>,
+}
+
 pub data Decision { name: Text, expression: Expression }
 pub data Condition { decision: DecisionId, position: Size }
 
@@ -42,7 +49,7 @@ data WrittenPlan {
 
 data WrittenDecision { name: Name, expression: Text }
 data WrittenTest { name: Name, setup: Name, seconds: Estimate = 1m, predicts: List<Prediction> }
-data Prediction { decision: Text, values: Map<Text, Bool> }
+data Prediction { decision: Text, values: Map<Text, Bool?> }
 
 WrittenPlan is Json
 Rig is Json { reconfigure_time as "reconfigure_seconds" }
@@ -68,7 +75,7 @@ pub fn parse(source: [u8]) -> Plan {
     }
   }
 
-  Plan { build: written.build, decisions, rigs: written.rigs, tests }
+  Plan { build: written.build, decisions, decision_ids, rigs: written.rigs, tests }
 }
 
 fn positions_by_name(plural: Str, names: [Name]) -> Map<Text, Size> {
@@ -138,12 +145,15 @@ pub fn Mismatch.describe(self) -> Text {
 }
 
 // Puts named values in the order of the decision's conditions, which they have to match exactly.
-pub fn Decision.ordered_values(self, named: Map<Text, Bool>) -> List<Bool> {
+pub fn Decision.ordered_values(self, named: Map<Text, Bool?>) -> List<Bool> {
   for name, _ in named {
     if not @expression.conditions.has(name) { fail Mismatch.unknown(name) }
   }
 
-  @expression.conditions.map(name => named.get(name) else fail Mismatch.missing(name))
+  @expression.conditions.map(name => {
+    some(some(value)) = named.get(name) else fail Mismatch.missing(name)
+    value
+  })
 }
 
 pub fn Plan.conditions_of(self, decision: DecisionId) -> List<Condition> {

@@ -1,0 +1,71 @@
+// Reads what a rig observed during one test.
+import json { Json }
+import ./evidence { Evaluation }
+import ./plan { Mismatch, Plan, TestId, Vector }
+
+pub data Trace {
+  build: Text,
+  passed: Bool,
+  // These are complete, and agree with their expressions. None is repeated.
+  evaluations: List<Evaluation>,
+  // Why each of the others can't be evidence.
+  warnings: List<Text>,
+}
+
+pub data InvalidTrace { message: Text }
+
+data WrittenTrace { test: Text, build: Text, passed: Bool, evaluations: List<WrittenEvaluation> }
+
+// A value is null or missing if short-circuiting skipped its condition.
+data WrittenEvaluation { decision: Text, values: Map<Text, Bool?>, outcome: Bool }
+
+WrittenTrace is Json
+
+data Unusable { reason: Text }
+
+pub fn parse(source: [u8], plan: Plan, test: TestId) -> Trace {
+  written = json.decode_strict<WrittenTrace>(source, ignores_unknown_names: true) catch e {
+    fail InvalidTrace { message: "the trace can't be read: {e}" }
+  }
+
+  // A driver that prints a stale file would otherwise credit this test with another's run.
+  if written.test != plan.tests[test].name {
+    fail InvalidTrace { message: "the trace is of another test, {json.quote(written.test)}" }
+  }
+
+  var evaluations = Set<Evaluation>(), warnings = Set<Text>()
+  for each in written.evaluations {
+    evaluation = resolve(each, plan) catch unusable {
+      warnings.add(unusable.reason)
+      continue
+    }
+
+    evaluations.add(evaluation)
+  }
+
+  Trace {
+    build: written.build,
+    passed: written.passed,
+    evaluations: evaluations.keys(),
+    warnings: warnings.keys(),
+  }
+}
+
+fn resolve(written: WrittenEvaluation, plan: Plan) -> Evaluation {
+  id = plan.decision_ids.get(written.decision)
+    else fail Unusable { reason: "the plan has no decision named {json.quote(written.decision)}" }
+
+  decision = plan.decisions[id]
+  values = decision.ordered_values(written.values) catch mismatch {
+    fail Unusable { reason: "{decision.name}: {mismatch.describe()}" }
+  }
+
+  evaluation = Evaluation { vector: Vector { decision: id, values }, outcome: written.outcome }
+  if decision.expression.outcome(values) != written.outcome {
+    fail Unusable {
+      reason: "{decision.name}: {evaluation.describe(plan)} contradicts its expression",
+    }
+  }
+
+  evaluation
+}

@@ -1,0 +1,43 @@
+import ./samples { evaluation, small_plan, trace_text }
+
+fn read_trace(text: Str) -> Trace {
+  parse(text, small_plan("a and b", ["r air"], ["T1 air TT"]), 0)
+}
+
+test "a trace is read, with no evaluation repeated" {
+  expect read_trace(trace_text("T1", "TT=T FT=F TT=T", passed: false, build: "B6")) == Trace {
+    build: "B6",
+    passed: false,
+    evaluations: [evaluation("TT", true), evaluation("FT", false)],
+    warnings: [],
+  }
+}
+
+test "an evaluation that can't be evidence is set aside, and the rest are kept" {
+  (from, to, warning) = each(
+    (`,"b":false`, "", "warn: b has no value"),
+    (`"b":false`, `"b":null`, "warn: b has no value"),
+    (`"b":false`, `"b":false,"c":true`, `warn: "c" isn't one of its conditions`),
+    (`"b":false`, `"b":false,"c":null`, `warn: "c" isn't one of its conditions`),
+    (`"outcome":false`, `"outcome":true`, "warn: a=F b=F -> T contradicts its expression"),
+    (`"warn","values":{"a":false`, `"x","values":{"a":false`, `the plan has no decision named "x"`),
+  )
+
+  trace = read_trace(trace_text("T1", "FF=F TT=T FF=F").replace(from, to))
+  expect trace.evaluations == [evaluation("TT", true)] and trace.warnings == [warning]
+}
+
+test "a trace that's cut short, lacks a verdict, has two or is another test's is refused" {
+  whole = trace_text("T1", "TT=T")
+  expect read_trace(whole[..each(0, 20, whole.size - 1)]) fails InvalidTrace { .. }
+  expect read_trace(
+    whole.replace(`"passed":true,`, each("", `"passed":false,"passed":true,`))
+  ) fails InvalidTrace { .. }
+  expect read_trace(trace_text("T2", "TT=T")) fails InvalidTrace {
+    message: `the trace is of another test, "T2"`,
+  }
+}
+
+test "a rig may add fields of its own" {
+  expect read_trace(trace_text("T1", "TT=T").replace(`"passed"`, `"at":5,"passed"`)).passed
+}
