@@ -2,6 +2,7 @@
 import json
 import ./evidence { Evaluation, Run }
 import ./plan { Plan, RigId, TestId, Vector }
+import ./trace { Trace }
 
 // Writes a plan whose one decision, `warn`, has the conditions a, b and so on. A rig is written as
 // "NAME SETUP…", and a test as "NAME SETUP VALUES…", as in "T1 air TF TT".
@@ -66,4 +67,8 @@ fn values_text(letters: Str) -> Text {
   }
 
   json.encode(values)
+}
+
+pub fn observing(plan: Plan, test: TestId, observed: Str, passed: Bool = true) -> Trace {
+  trace.parse(trace_text(plan.tests[test].name, observed, passed), plan, test)
 }

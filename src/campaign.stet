@@ -1,0 +1,165 @@
+// The state of every test and rig, and the rules for changing it. The scheduler chooses among the
+// moves that this module allows.
+import json
+import ./evidence { Evidence, Run }
+import ./plan { Name, Plan, RigId, Test, TestId }
+import ./trace { Trace }
+
+pub type Status = waiting | running(RigId) | finished | dropped
+
+// A test is still waiting while a rig is configured for it, so it may be dropped or run elsewhere.
+pub type Activity = idle | configuring(TestId) | running(TestId)
+
+pub data RigState {
+  activity: Activity = :idle,
+  setup: Name? = none,  // This is none whenever the rig's setup is in doubt.
+  // A rig isn't asked again for what it has failed to do, so every campaign ends.
+  failed_setups: Set<Name> = Set(),
+  failed_tests: Set<TestId> = Set(),
+}
+
+pub data Warning { rig: RigId, test: TestId, message: Text }
+
+pub type Campaign {
+  pub readonly plan: Plan,
+  pub readonly evidence: Evidence,
+  pub readonly statuses: List<Status>,
+  pub readonly rigs: List<RigState>,
+  pub readonly warnings: List<Warning> = [],
+  pub readonly reconfigurations: Int = 0,
+}
+  claim @statuses.size == @plan.tests.size and @rigs.size == @plan.rigs.size
+  // Rule 2: the build that counts is the plan's.
+  claim @evidence.build == @plan.build
+  // Rule 4: a test is dropped only when all that it was predicted to show is shown.
+  claim every test, status in @statuses {
+    if status is :dropped { is_redundant(@plan.tests[test], @evidence) }
+  }
+  // Rule 5: a running test is on one rig, which is in its setup.
+  claim every rig, state in @rigs {
+    if state.activity is :running(test) {
+      test < @statuses.size
+        and @statuses[test] == :running(rig)
+        and state.setup == @plan.tests[test].setup
+    }
+  }
+  // Rule 5: a test that has passed or failed stays finished, and has no second run.
+  claim every run in @evidence.runs {
+    run.test < @statuses.size and @statuses[run.test] is :finished
+  }
+  claim every later, run in @evidence.runs {
+    every earlier in 0..later { @evidence.runs[earlier].test != run.test }
+  }
+
+spec fn is_redundant(test: Test, evidence: Evidence) -> Bool {
+  every condition in test.shows { evidence.pairs.has(condition) }
+}
+
+pub fn Campaign.new(take plan: Plan) -> Campaign {
+  evidence = Evidence.new(plan.build)
+  var statuses = List.filled(plan.tests.size, Status.waiting)
+  drop_redundant(edit statuses, plan.tests, evidence)
+  Campaign { rigs: List.filled(plan.rigs.size, RigState {}), plan, evidence, statuses }
+}
+
+fn drop_redundant(edit statuses: List<Status>, tests: [Test], evidence: Evidence) {
+  require statuses.size == tests.size
+  claim statuses.size == tests.size
+  claim every id, was in old statuses {
+    statuses[id]
+      == if was is :waiting and is_redundant(tests[id], evidence) { :dropped } else { was }
+  }
+
+  for id, test in tests {
+    if statuses[id] is :waiting and test.shows.all(condition => evidence.is_shown(condition)) {
+      statuses[id] = :dropped
+    }
+  }
+}
+
+pub fn Campaign.can_run(self, rig: RigId, test: TestId) -> Bool {
+  setup = @plan.tests[test].setup
+  @plan.rigs[rig].setups.has(setup)
+    and not @rigs[rig].failed_setups.has(setup)
+    and not @rigs[rig].failed_tests.has(test)
+}
+
+pub fn Campaign.is_in_setup(self, rig: RigId, test: TestId) -> Bool {
+  @rigs[rig].setup == @plan.tests[test].setup
+}
+
+pub fn Campaign.is_idle(self) -> Bool { @rigs.all(rig => rig.activity is :idle) }
+
+// Has an idle rig run a waiting test, or else reconfigure for it.
+pub fn Campaign.start(edit self, rig: RigId, test: TestId) {
+  require @rigs[rig].activity is :idle and @statuses[test] is :waiting and @can_run(rig, test)
+
+  if @is_in_setup(rig, test) {
+    @start_run(rig, test)
+  } else {
+    @rigs[rig].activity = :configuring(test)
+    @rigs[rig].setup = none
+    @reconfigurations += 1
+  }
+}
+
+pub fn Campaign.finish_configuring(edit self, rig: RigId) {
+  :configuring(test) = @rigs[rig].activity else panic("the rig is being configured")
+  @rigs[rig].setup = @plan.tests[test].setup
+  @rigs[rig].activity = :idle
+  if @statuses[test] is :waiting { @start_run(rig, test) }
+}
+
+fn Campaign.start_run(edit self, rig: RigId, test: TestId) {
+  require @rigs[rig].activity is :idle and @statuses[test] is :waiting
+  proved require @is_in_setup(rig, test)
+
+  @rigs[rig].activity = :running(test)
+  @statuses[test] = :running(rig)
+}
+
+pub fn Campaign.finish_run(edit self, rig: RigId, trace: Trace) {
+  :running(test) = @rigs[rig].activity else panic("the rig is running a test")
+  if trace.build != @plan.build {
+    // The setup's other tests would be wasted on this rig too.
+    @rigs[rig].failed_setups.add(@plan.tests[test].setup)
+    return @fail_job(rig, "it ran on the wrong build, {json.quote(trace.build)}")
+  }
+
+  for warning in trace.warnings {
+    @warnings.push(Warning { rig, test, message: "not evidence: {warning}" })
+  }
+
+  @rigs[rig].activity = :idle
+  @statuses[test] = :finished
+  @evidence.add(Run {
+    test,
+    rig,
+    build: trace.build,
+    passed: trace.passed,
+    evaluations: trace.evaluations,
+  })
+
+  drop_redundant(edit @statuses, @plan.tests, @evidence)
+}
+
+// Records that a rig couldn't do its job. The test then waits for another rig.
+pub fn Campaign.fail_job(edit self, rig: RigId, message: Str) {
+  test = match @rigs[rig].activity {
+    :idle => panic("the rig has a job")
+    :configuring(test) => {
+      @rigs[rig].failed_setups.add(@plan.tests[test].setup)
+      test
+    }
+    :running(test) => {
+      @rigs[rig].failed_tests.add(test)
+      @statuses[test] = :waiting
+      test
+    }
+  }
+
+  @rigs[rig].activity = :idle
+  @rigs[rig].setup = none
+  @warnings.push(Warning { rig, test, message })
+  drop_redundant(edit @statuses, @plan.tests, @evidence)
+}
