@@ -88,6 +88,12 @@ pub fn Campaign.is_in_setup(self, rig: RigId, test: TestId) -> Bool {
   @rigs[rig].setup == @plan.tests[test].setup
 }
 
+// Whether the rig is in the test's setup, or is being configured for that setup.
+pub fn Campaign.is_committed_to_setup(self, rig: RigId, test: TestId) -> Bool {
+  :configuring(other) = @rigs[rig].activity else return @is_in_setup(rig, test)
+  @plan.tests[other].setup == @plan.tests[test].setup
+}
+
 pub fn Campaign.is_idle(self) -> Bool { @rigs.all(rig => rig.activity is :idle) }
 
 // Has an idle rig run a waiting test, or else reconfigure for it.

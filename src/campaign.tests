@@ -1,23 +1,13 @@
-import ./samples { observing, small_plan }
+import ./samples { begin_test, observing, run_test, small_plan }
 
 fn two_rigs(tests: [Str]) -> Campaign {
   Campaign.new(small_plan("a and b", ["r0 air sea", "r1 air"], tests))
 }
 
-fn Campaign.begin(edit self, rig: RigId, test: TestId) {
-  @start(rig, test)
-  if @rigs[rig].activity is :configuring(_) { @finish_configuring(rig) }
-}
-
-fn Campaign.run(edit self, rig: RigId, test: TestId, observed: Str, passed: Bool = true) {
-  @begin(rig, test)
-  @finish_run(rig, observing(@plan, test, observed, passed))
-}
-
 test "a rig is reconfigured only when the setup changes" {
   var campaign = two_rigs(["T0 air TT", "T1 air FT", "T2 sea TF"])
-  campaign.run(0, 0, "TT=T")
-  campaign.run(0, 1, "FT=F")
+  run_test(edit campaign, 0, 0, "TT=T")
+  run_test(edit campaign, 0, 1, "FT=F")
   expect campaign.reconfigurations == 1
   campaign.start(0, 2)
   expect campaign.rigs[0].activity == :configuring(2) and campaign.rigs[0].setup is none
@@ -27,33 +17,33 @@ test "a rig is reconfigured only when the setup changes" {
 test "a test is dropped when the last thing that it would show is shown, and no sooner" {
   var campaign = two_rigs(["T0 air TT", "T1 air FT", "T2 air TF", "T3 air FT TF", "T4 air FF"])
   expect campaign.statuses[3..] == [:waiting, :dropped]
-  campaign.run(0, 0, "TT=T")
-  campaign.run(0, 1, "FT=F")
+  run_test(edit campaign, 0, 0, "TT=T")
+  run_test(edit campaign, 0, 1, "FT=F")
   expect campaign.statuses[3] == :waiting
-  campaign.run(0, 2, "TF=F")
+  run_test(edit campaign, 0, 2, "TF=F")
   expect campaign.statuses[3] == :dropped
 }
 
 test "a run that failed, or observed something else, makes no test redundant" {
   var campaign = two_rigs(["T0 air TT", "T1 air FT", "T2 air FT"])
-  campaign.run(0, 0, "TT=T")
+  run_test(edit campaign, 0, 0, "TT=T")
   (observed, passed) = each(("FT=F", false), ("FF=F", true), ("FT=T", true))
-  campaign.run(0, 1, observed, passed)
+  run_test(edit campaign, 0, 1, observed, passed)
   expect campaign.statuses == [:finished, :finished, :waiting]
 }
 
 test "a test that's dropped while a rig is configured for it doesn't run" {
   var campaign = two_rigs(["T0 air TT", "T1 air FT", "T2 sea FT"])
   campaign.start(0, 2)
-  campaign.run(1, 0, "TT=T")
-  campaign.run(1, 1, "FT=F")
+  run_test(edit campaign, 1, 0, "TT=T")
+  run_test(edit campaign, 1, 1, "FT=F")
   campaign.finish_configuring(0)
   expect campaign.statuses[2] == :dropped and campaign.is_idle()
 }
 
 test "after a fault the test waits for another rig, and this one has to be reconfigured" {
   var campaign = two_rigs(["T0 air TT", "T1 air FT"])
-  campaign.begin(0, 0)
+  begin_test(edit campaign, 0, 0)
   campaign.fail_job(0, "it timed out")
   expect campaign.statuses[0] == :waiting and campaign.rigs[0].setup is none
   expect not campaign.can_run(0, 0) and campaign.can_run(1, 0) and campaign.can_run(0, 1)

@@ -11,7 +11,7 @@ pub type TestId = Size
 // Names are printed and passed to the driver, which mustn't mistake one for an option.
 pub type Name = Text where is_name(it), "must be one line of text that doesn't begin with - or +"
 
-type Estimate = time.Seconds where it >= 0s, "can't be negative"
+type Estimate = time.Seconds where it > 0s, "must be more than 0"
 
 pub data Plan {
   build: Text,

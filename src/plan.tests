@@ -43,7 +43,7 @@ test "a mistake in a plan is refused, and named" {
   expect refusal("up and low", "up and")
     == "decision warn: expected the name of a condition, on line 1, column 7"
   expect refusal(`{"name": "warn", "expression": "up and low"}`, "") == "there are no decisions"
-  expect refusal("2.5", "-1").contains("can't be negative")
+  expect refusal("2.5", each("-1", "0")).contains("must be more than 0")
   expect refusal(`"seconds"`, `"secs"`).contains("line 6: the name at column 36 isn't allowed")
   expect refusal(`"low": false, `, `"low": false, "low": true, `).contains("appears twice")
 }

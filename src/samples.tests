@@ -1,5 +1,6 @@
 // Plans and runs for the tests of other modules.
 import json
+import ./campaign { Campaign }
 import ./evidence { Evaluation, Run }
 import ./plan { Plan, RigId, TestId, Vector }
 import ./trace { Trace }
@@ -71,4 +72,20 @@ fn values_text(letters: Str) -> Text {
 
 pub fn observing(plan: Plan, test: TestId, observed: Str, passed: Bool = true) -> Trace {
   trace.parse(trace_text(plan.tests[test].name, observed, passed), plan, test)
+}
+
+pub fn begin_test(edit campaign: Campaign, rig: RigId, test: TestId) {
+  campaign.start(rig, test)
+  if campaign.rigs[rig].activity is :configuring(_) { campaign.finish_configuring(rig) }
+}
+
+pub fn run_test(
+  edit campaign: Campaign,
+  rig: RigId,
+  test: TestId,
+  observed: Str,
+  passed: Bool = true,
+) {
+  begin_test(edit campaign, rig, test)
+  campaign.finish_run(rig, observing(campaign.plan, test, observed, passed))
 }
