@@ -96,6 +96,32 @@ pub fn Campaign.is_committed_to_setup(self, rig: RigId, test: TestId) -> Bool {
 
 pub fn Campaign.is_idle(self) -> Bool { @rigs.all(rig => rig.activity is :idle) }
 
+pub fn Campaign.idle_rigs(self) -> List<RigId> {
+  var idle = List<RigId>()
+  for rig, state in @rigs {
+    if state.activity is :idle { idle.push(rig) }
+  }
+
+  idle
+}
+
+// Whether a rig is being configured for this test.
+pub fn Campaign.is_claimed(self, test: TestId) -> Bool {
+  @rigs.any(rig => rig.activity == :configuring(test))
+}
+
+// Whether every rig is idle, though one of them could run a waiting test.
+pub fn Campaign.is_stalled(self) -> Bool {
+  if not @is_idle() { return false }
+  for test, status in @statuses {
+    for rig in 0..@rigs.size {
+      if status is :waiting and @can_run(rig, test) { return true }
+    }
+  }
+
+  false
+}
+
 // Has an idle rig run a waiting test, or else reconfigure for it.
 pub fn Campaign.start(edit self, rig: RigId, test: TestId) {
   require @rigs[rig].activity is :idle and @statuses[test] is :waiting and @can_run(rig, test)

@@ -64,12 +64,11 @@ fn remaining_cost(campaign: Campaign, test: TestId) -> Duration? {
   match campaign.statuses[test] {
     :finished | :dropped => return none
     :running(_) => return 0s
-    :waiting => {}
+    :waiting => if campaign.is_claimed(test) { return 0s }
   }
 
   var least_delay: Duration? = none
-  for rig, state in campaign.rigs {
-    if state.activity == :configuring(test) { return 0s }
+  for rig in 0..campaign.rigs.size {
     if not campaign.can_run(rig, test) { continue }
     is_ready = campaign.is_committed_to_setup(rig, test)
     delay: Duration = if is_ready { 0s } else { campaign.plan.rigs[rig].reconfigure_time }

@@ -1,0 +1,93 @@
+// Gives wanted tests to idle rigs, and reconfigures a rig only when its own setup has none left.
+import ./campaign { Campaign }
+import ./partners { Prospects, Wanted }
+import ./plan { Condition, Name, RigId, TestId }
+
+data Move { rig: RigId, test: TestId }
+
+// The wanted tests of one setup. Where several would show the same conditions, only one is counted.
+data Backlog { conditions: Set<Condition> = Set(), run_time: Duration = 0s }
+
+// Starts a job on each idle rig that has something worth doing.
+pub fn assign_jobs(edit campaign: Campaign, prospects: Prospects) {
+  // Rule 6: the rigs aren't all left idle while one of them could run a waiting test.
+  claim not campaign.is_stalled()
+
+  // Each job changes what the other rigs should do, so they're chosen one at a time.
+  // allow(slow-guard): `start` checks each proposed move, which only reads one rig's setups.
+  while next_move(campaign, prospects) is some(move) { campaign.start(move.rig, move.test) }
+  if campaign.is_stalled() {
+    panic("a waiting test is always in a cheapest pair, or a long shot")
+  }
+}
+
+fn next_move(campaign: Campaign, prospects: Prospects) -> Move? {
+  idle_rigs = campaign.idle_rigs()
+  if idle_rigs.is_empty() { return none }
+  wanted = prospects.wanted(campaign)
+  unclaimed = wanted.filter(each => not campaign.is_claimed(each.test))
+
+  // A rig that's ready takes over a claimed test, if there's no other, since it can start sooner.
+  ready_move(campaign, idle_rigs, unclaimed)
+    else ready_move(campaign, idle_rigs, wanted)
+    else reconfiguring_move(campaign, idle_rigs, unclaimed)
+}
+
+fn ready_move(campaign: Campaign, idle_rigs: [RigId], wanted: [Wanted]) -> Move? {
+  for each in wanted {
+    test = each.test
+    for rig in idle_rigs {
+      if campaign.is_in_setup(rig, test) and campaign.can_run(rig, test) {
+        return Move { rig, test }
+      }
+    }
+  }
+
+  none
+}
+
+// Prefers a setup that no rig is serving, and then the one that would help the most conditions.
+fn reconfiguring_move(campaign: Campaign, idle_rigs: [RigId], wanted: [Wanted]) -> Move? {
+  plan = campaign.plan
+  backlogs = backlogs_by_setup(campaign, wanted)
+
+  // Of two rigs that are equally quick, the more versatile one is kept for other setups.
+  rigs = idle_rigs.sorted_by(rig => (plan.rigs[rig].reconfigure_time, plan.rigs[rig].setups.size))
+  var moves = List<(Move, (Size, Int))>()
+  for each in wanted {
+    test = each.test
+    rig = rigs.first_where(rig => campaign.can_run(rig, test)) else continue
+    backlog = backlogs[plan.tests[test].setup]
+    serving = rigs_serving(campaign, test)
+
+    // Another rig is no help if those that have the setup would be done before it's ready.
+    if serving > 0 and backlog.run_time <= plan.rigs[rig].reconfigure_time * serving { continue }
+    moves.push((Move { rig, test }, (serving, -backlog.conditions.size)))
+  }
+
+  (try moves.min_by(((_, rank)) => rank)).0
+}
+
+fn backlogs_by_setup(campaign: Campaign, wanted: [Wanted]) -> Map<Name, Backlog> {
+  var backlogs = Map<Name, Backlog>()
+  for each in wanted {
+    test = campaign.plan.tests[each.test]
+    edit backlog = backlogs.get_or_insert(test.setup, Backlog {})
+    if each.helps.is_empty() or each.helps.any(condition => not backlog.conditions.has(condition)) {
+      backlog.conditions.extend(each.helps)
+      backlog.run_time += test.run_time
+    }
+  }
+
+  backlogs
+}
+
+// Counts the rigs that could run the test with no further reconfiguration.
+fn rigs_serving(campaign: Campaign, test: TestId) -> Size {
+  var count = 0
+  for rig in 0..campaign.rigs.size {
+    if campaign.is_committed_to_setup(rig, test) and campaign.can_run(rig, test) { count += 1 }
+  }
+
+  count
+}

@@ -1,0 +1,80 @@
+import ./campaign { Activity }
+import ./evidence { Evaluation }
+import ./plan { Plan }
+import ./samples { begin_test, run_test, small_plan }
+import ./trace { Trace }
+
+fn activities(edit campaign: Campaign) -> List<Activity> {
+  assign_jobs(edit campaign, Prospects.new(campaign.plan))
+  campaign.rigs.map(rig => rig.activity)
+}
+
+// Runs a whole campaign in which every test passes, and observes what it was predicted to.
+fn as_predicted(plan: Plan) -> Campaign {
+  var campaign = Campaign.new(plan)
+  while activities(edit campaign).find_where(activity => activity is not :idle) is some(rig) {
+    :running(test) = campaign.rigs[rig].activity else {
+      campaign.finish_configuring(rig)
+      continue
+    }
+
+    evaluations = plan.tests[test].predictions.map(vector => Evaluation {
+      vector,
+      outcome: plan.decisions[vector.decision].expression.outcome(vector.values),
+    })
+
+    campaign.finish_run(rig, Trace { build: "B7", passed: true, evaluations, warnings: [] })
+  }
+
+  campaign
+}
+
+test "of sixteen candidates for four conditions, only the five that are needed run" {
+  tests = List.filled_by(16, n => "T{n} air {n.to_radix(2, 4).replace("0", "F").replace("1", "T")}")
+  expression = each("a and b and c and d", "a or b or c or d", "(a or b) and (c or d)")
+  campaign = as_predicted(small_plan(expression, ["r0 air"], tests.map(test => test[..])))
+  expect campaign.evidence.pairs.size == 4 and campaign.evidence.runs.size == 5
+}
+
+test "a rig does all of one setup's work before it goes on to another" {
+  tests: [Str] = ["T0 air TTT", "T1 sea FTT", "T2 air TFT", "T3 sea TTF"]
+  campaign = as_predicted(small_plan("a and b and c", ["r0 air sea"], tests))
+  expect campaign.evidence.runs.map(run => run.test) == [0, 2, 1, 3]
+  expect campaign.reconfigurations == 2
+}
+
+test "a setup whose tests can all be done without is never loaded" {
+  tests: [Str] = ["T0 sea FT", "T1 air TT", "T2 air FT", "T3 air TF"]
+  campaign = as_predicted(small_plan("a and b", ["r0 air sea", "r1 air sea"], tests))
+  expect campaign.reconfigurations == 1 and campaign.statuses[0] == :dropped
+}
+
+test "rigs take different setups at once, and the versatile one is kept for the rare setup" {
+  var campaign = Campaign.new(small_plan("a", ["r0 air sea", "r1 air"], ["T0 air T", "T1 sea F"]))
+  expect activities(edit campaign) == [:configuring(1), :configuring(0)]
+}
+
+test "a second rig joins a setup only if the work would outlast its reconfiguration" {
+  var plan = small_plan("a and b", ["r0 air", "r1 air"], ["T0 air TT", "T1 air FT", "T2 air TF"])
+  (run_time, second) = each((5m, Activity.idle), (6m, Activity.configuring(1)))
+  for edit test in plan.tests { test.run_time = run_time }
+  var campaign = Campaign.new(plan)
+  expect activities(edit campaign) == [:configuring(0), second]
+}
+
+test "a rig that's ready takes over the test that another is still being configured for" {
+  var campaign = Campaign.new(small_plan("a", ["r0 air", "r1 air"], ["T0 air T", "T1 air F"]))
+  campaign.start(1, 1)
+  run_test(edit campaign, 0, 0, "T=T")
+  expect activities(edit campaign) == [:running(1), :configuring(1)]
+  campaign.finish_configuring(1)
+  expect activities(edit campaign) == [:running(1), :idle]
+}
+
+test "a test goes to another rig after a fault, even if that one has to be reconfigured" {
+  var campaign = Campaign.new(small_plan("a", ["r0 air", "r1 air"], ["T0 air T", "T1 air F"]))
+  begin_test(edit campaign, 0, 0)
+  campaign.fail_job(0, "it timed out")
+  run_test(edit campaign, 0, 1, "F=F")
+  expect activities(edit campaign) == [:idle, :configuring(0)]
+}
