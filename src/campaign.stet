@@ -84,6 +84,10 @@ pub fn Campaign.can_run(self, rig: RigId, test: TestId) -> Bool {
     and not @rigs[rig].failed_tests.has(test)
 }
 
+pub fn Campaign.has_rig_for(self, test: TestId) -> Bool {
+  any rig in 0..@rigs.size { @can_run(rig, test) }
+}
+
 pub fn Campaign.is_in_setup(self, rig: RigId, test: TestId) -> Bool {
   @rigs[rig].setup == @plan.tests[test].setup
 }
@@ -114,9 +118,7 @@ pub fn Campaign.is_claimed(self, test: TestId) -> Bool {
 pub fn Campaign.is_stalled(self) -> Bool {
   if not @is_idle() { return false }
   for test, status in @statuses {
-    for rig in 0..@rigs.size {
-      if status is :waiting and @can_run(rig, test) { return true }
-    }
+    if status is :waiting and @has_rig_for(test) { return true }
   }
 
   false

@@ -73,7 +73,7 @@ fn Model.is_redundant(self, test: Size) -> Bool {
 
 fn Model.check(self, campaign: Campaign) {
   for position, mask in masks {
-    expect campaign.evidence.is_shown(campaign.plan.conditions_of(0)[position]) == @is_shown(mask)
+    expect campaign.evidence.is_shown(campaign.plan.conditions()[position]) == @is_shown(mask)
   }
 
   for test, status in campaign.statuses {

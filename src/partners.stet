@@ -28,10 +28,10 @@ pub fn Prospects.new(plan: Plan) -> Prospects {
   for vector, tests in predictors {
     expression = plan.decisions[vector.decision].expression
     predicted = Evaluation { vector, outcome: expression.outcome(vector.values) }
-    for position in expression.deciding_conditions(vector.values) {
-      other_half = predicted.partner(position)
+    for condition in vector.deciding_conditions(plan.decisions) {
+      other_half = predicted.partner(condition.position)
       half = Half { tests, other_half, partners: predictors.get(other_half.vector) else [] }
-      halves.get_or_insert(Condition { decision: vector.decision, position }, []).push(half)
+      halves.get_or_insert(condition, []).push(half)
     }
   }
 

@@ -100,7 +100,7 @@ fn parse_decision(written: WrittenDecision) -> Decision {
 }
 
 fn resolve_test(written: WrittenTest, decisions: [Decision], ids: Map<Text, DecisionId>) -> Test {
-  var predictions = Set<Vector>()
+  var predictions = Set<Vector>(), shows = Set<Condition>()
   for prediction in written.predicts {
     id = ids.get(prediction.decision) else fail InvalidPlan {
       message: "test {written.name}: no decision is named {json.quote(prediction.decision)}",
@@ -112,7 +112,9 @@ fn resolve_test(written: WrittenTest, decisions: [Decision], ids: Map<Text, Deci
       }
     }
 
-    predictions.add(Vector { decision: id, values })
+    vector = Vector { decision: id, values }
+    shows.extend(vector.deciding_conditions(decisions))
+    predictions.add(vector)
   }
 
   Test {
@@ -120,19 +122,8 @@ fn resolve_test(written: WrittenTest, decisions: [Decision], ids: Map<Text, Deci
     setup: written.setup,
     run_time: written.seconds,
     predictions: predictions.keys(),
-    shows: conditions_shown_by(predictions.keys(), decisions),
+    shows: shows.keys(),
   }
-}
-
-fn conditions_shown_by(predictions: [Vector], decisions: [Decision]) -> List<Condition> {
-  var shown = Set<Condition>()
-  for vector in predictions {
-    for position in decisions[vector.decision].expression.deciding_conditions(vector.values) {
-      shown.add(Condition { decision: vector.decision, position })
-    }
-  }
-
-  shown.keys()
 }
 
 pub type Mismatch = missing(Text) | unknown(Text)
@@ -156,9 +147,21 @@ pub fn Decision.ordered_values(self, named: Map<Text, Bool?>) -> List<Bool> {
   })
 }
 
-pub fn Plan.conditions_of(self, decision: DecisionId) -> List<Condition> {
-  count = @decisions[decision].expression.conditions.size
-  List.filled_by(count, position => Condition { decision, position })
+pub fn Plan.conditions(self) -> List<Condition> {
+  var all = List<Condition>()
+  for id, decision in @decisions {
+    for position in 0..decision.expression.conditions.size {
+      all.push(Condition { decision: id, position })
+    }
+  }
+
+  all
+}
+
+// Returns each condition that would change the decision's outcome if it alone were flipped.
+pub fn Vector.deciding_conditions(self, decisions: [Decision]) -> List<Condition> {
+  positions = decisions[@decision].expression.deciding_conditions(@values)
+  positions.map(position => Condition { decision: @decision, position })
 }
 
 pub fn Vector.flipped(self, position: Size) -> Vector {
