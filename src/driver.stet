@@ -1,0 +1,52 @@
+// Reaches the rigs through the operator's program, which is started once for each job:
+//
+//     DRIVER configure RIG SETUP
+//     DRIVER run RIG TEST         prints the test's trace
+import exec { any_argument }
+import system
+import ./plan { Plan, RigId, TestId }
+import ./trace { Trace }
+
+pub data Driver { program: Setting, timeout: Duration }
+
+// The rig didn't do its job, so nothing is known about the test.
+pub data Fault { message: Text }
+
+// How long a driver that's being stopped has to leave its rig in a safe state.
+pub const stop_grace = 10s
+
+// A driver may leave a process running, but its trace is in doubt if that keeps the output open.
+const stop = exec.StopOptions { grace: stop_grace, read_after: 1s }
+
+pub fn Driver.check_exists(self) { exec.check_exists("{@program} configure") }
+
+pub fn Driver.configure(self, rig: Str, setup: Str) {
+  command: Command = "{@program} configure {any_argument(rig)} {any_argument(setup)}"
+  options = exec.Start { output: :discard, error: :inherit }
+  ended = exec.run(command, options, timeout: @timeout, stop: stop) catch e {
+    fail Fault { message: "configuring {setup}: {e.reason}" }
+  }
+
+  if ended.status != :exited(0) {
+    fail Fault { message: "configuring {setup}: it ended with code {ended.code()}" }
+  }
+}
+
+pub fn Driver.run(self, plan: Plan, rig: RigId, test: TestId) -> Trace {
+  command: Command =
+    "{@program} run {any_argument(plan.rigs[rig].name)} {any_argument(plan.tests[test].name)}"
+  ended = exec.run(command, exec.Start { error: :inherit }, timeout: @timeout, stop: stop) catch e {
+    fail Fault { message: "running: {e.reason}" }
+  }
+
+  if ended.output_if_ok() is some(output) {
+    return trace.parse(output, plan, test) catch e { fail Fault { message: e.message } }
+  }
+
+  // Many harnesses exit with an error when a test fails. If that were taken for a fault, the test
+  // would get a second chance on another rig, and its failure would be hidden.
+  fault = Fault { message: "running: it ended with code {ended.code()}" }
+  observed = trace.parse(ended.unchecked_output, plan, test) catch _ { fail fault }
+  if observed.passed { fail fault }
+  observed
+}

@@ -1,0 +1,50 @@
+import exec { FakeExec, FakeStreams, Script, Scripts }
+import ./samples { small_plan, trace_text }
+
+with Exec, Scripts = FakeExec.new(), Net = FakeStreams.new()
+
+fn driver_that(script: Script) -> Driver {
+  Exec.register("/opt/rig", script)
+  Driver { program: "/opt/rig", timeout: 1h }
+}
+
+fn run_with(script: Script) -> Trace {
+  driver_that(script).run(small_plan("a", ["r0 air"], ["T0 air T"]), 0, 0)
+}
+
+fn printing(passed: Bool, code: Int) -> Script {
+  Script { steps: [:stdout(trace_text("T0", "T=T", passed))], code }
+}
+
+test "a rig is configured, and a name with a space stays one argument" {
+  driver_that(Script {}).configure("iron bird", "air")
+  expect Exec.calls == [["/opt/rig", "configure", "iron bird", "air"]]
+}
+
+test "a configuration that fails is a fault" {
+  expect driver_that(Script { code: 3 }).configure("r0", "air") fails Fault {
+    message: "configuring air: it ended with code 3",
+  }
+}
+
+test "a run returns its trace" {
+  expect run_with(printing(true, 0)).evaluations.size == 1
+  expect Exec.calls == [["/opt/rig", "run", "r0", "T0"]]
+}
+
+test "a test's failure is believed whatever the exit code" {
+  expect not run_with(printing(false, each(0, 1))).passed
+}
+
+test "a pass isn't believed if the driver fails" {
+  expect run_with(printing(true, 1)) fails Fault { message: "running: it ended with code 1" }
+}
+
+test "a driver that prints no trace is a fault" {
+  expect run_with(Script { steps: [:stdout("ok")], code: each(0, 1) }) fails Fault { .. }
+}
+
+test "a driver that hangs is stopped" {
+  expect run_with(Script { steps: [:sleep(2h)] }) fails Fault { message: "running: it timed out" }
+  expect Exec.signals.first() == :term
+}
