@@ -24,11 +24,11 @@ pub fn Driver.configure(self, rig: Str, setup: Str) {
   command: Command = "{@program} configure {any_argument(rig)} {any_argument(setup)}"
   options = exec.Start { output: :discard, error: :inherit }
   ended = exec.run(command, options, timeout: @timeout, stop: stop) catch e {
-    fail Fault { message: "configuring {setup}: {e.reason}" }
+    fail Fault { message: "couldn't configure {setup}: {e.reason}" }
   }
 
   if ended.status != :exited(0) {
-    fail Fault { message: "configuring {setup}: it ended with code {ended.code()}" }
+    fail Fault { message: "couldn't configure {setup}: it ended with code {ended.code()}" }
   }
 }
 
@@ -36,7 +36,7 @@ pub fn Driver.run(self, plan: Plan, rig: RigId, test: TestId) -> Trace {
   command: Command =
     "{@program} run {any_argument(plan.rigs[rig].name)} {any_argument(plan.tests[test].name)}"
   ended = exec.run(command, exec.Start { error: :inherit }, timeout: @timeout, stop: stop) catch e {
-    fail Fault { message: "running: {e.reason}" }
+    fail Fault { message: "couldn't run: {e.reason}" }
   }
 
   if ended.output_if_ok() is some(output) {
@@ -45,7 +45,7 @@ pub fn Driver.run(self, plan: Plan, rig: RigId, test: TestId) -> Trace {
 
   // Many harnesses exit with an error when a test fails. If that were taken for a fault, the test
   // would get a second chance on another rig, and its failure would be hidden.
-  fault = Fault { message: "running: it ended with code {ended.code()}" }
+  fault = Fault { message: "couldn't run: it ended with code {ended.code()}" }
   observed = trace.parse(ended.unchecked_output, plan, test) catch _ { fail fault }
   if observed.passed { fail fault }
   observed

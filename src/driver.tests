@@ -23,7 +23,7 @@ test "a rig is configured, and a name with a space stays one argument" {
 
 test "a configuration that fails is a fault" {
   expect driver_that(Script { code: 3 }).configure("r0", "air") fails Fault {
-    message: "configuring air: it ended with code 3",
+    message: "couldn't configure air: it ended with code 3",
   }
 }
 
@@ -37,7 +37,7 @@ test "a test's failure is believed whatever the exit code" {
 }
 
 test "a pass isn't believed if the driver fails" {
-  expect run_with(printing(true, 1)) fails Fault { message: "running: it ended with code 1" }
+  expect run_with(printing(true, 1)) fails Fault { message: "couldn't run: it ended with code 1" }
 }
 
 test "a driver that prints no trace is a fault" {
@@ -45,6 +45,9 @@ test "a driver that prints no trace is a fault" {
 }
 
 test "a driver that hangs is stopped" {
-  expect run_with(Script { steps: [:sleep(2h)] }) fails Fault { message: "running: it timed out" }
+  expect run_with(Script { steps: [:sleep(2h)] }) fails Fault {
+    message: "couldn't run: it timed out",
+  }
+
   expect Exec.signals.first() == :term
 }

@@ -1,0 +1,153 @@
+// These tests run the real main on a simulated machine, against a fake driver and its rigs.
+import tasks
+import server/scenarios { CommandResult, run_command }
+import ./samples { plan_text, trace_text }
+
+shared port Rigs = FakeRigs { set_trace, set_build, hang, begin, end, reply, jobs }
+
+// The setup of a test is the start of its name, as in air1.
+type FakeRigs {
+  traces: Map<Text, Text> = Map(),
+  builds: Map<Text, Text> = Map(),
+  hung: Set<Text> = Set(),
+  setups: Map<Text, Text> = Map(),
+  busy: Map<Text, Text> = Map(),
+  started: List<Text> = [],
+}
+
+fn FakeRigs.set_trace(edit self, test: Str, observed: Str, passed: Bool) {
+  @traces[test] = trace_text(test, observed, passed)
+}
+
+fn FakeRigs.set_build(edit self, rig: Str, build: Str) { @builds[rig] = build }
+
+fn FakeRigs.hang(edit self, job: Str) { @hung.add(job) }
+
+fn FakeRigs.jobs(self) -> List<Text> { @started }
+
+// Returns how long the job takes.
+fn FakeRigs.begin(edit self, verb: Str, rig: Str, subject: Str) -> Duration {
+  job = "{verb} {rig} {subject}"
+  @started.push(job)
+  expect not @busy.has(rig)
+  if verb == "run" {
+    expect @setups.get(rig) is some(setup) and subject.starts_with(setup)
+    expect not @busy.values().has(subject)
+  } else {
+    @setups[rig] = subject
+  }
+
+  if @hung.has(job) { return 100h }
+  @busy[rig] = subject
+  if verb == "run" { 1m } else { 10m }
+}
+
+fn FakeRigs.end(edit self, rig: Str) { @busy.swap_remove(rig) }
+
+fn FakeRigs.reply(self, rig: Str, test: Str) -> Text {
+  @traces[test].replace("B7", @builds.get(rig) else "B7")
+}
+
+fn fake_driver(_name: Str) -> u8 {
+  [verb, rig, subject] = Env.args() else panic("a driver gets three arguments")
+  _ = tasks.sleep(Rigs.begin(verb, rig, subject))
+  Rigs.end(rig)
+  if verb == "run" { Console.print(Rigs.reply(rig, subject)) }
+  0
+}
+
+with Rigs = FakeRigs {}
+
+const command = "plan.json --driver /opt/rig"
+
+// Each test passes and observes what's predicted, unless the scene sets another trace.
+fn with_lab(rigs: [Str], scene: fn()) {
+  tests: [Str] = ["air1 air TT", "air2 air FT", "sea1 sea TF", "sea2 sea FT", "ice1 ice TF"]
+  for test in tests {
+    Rigs.set_trace(test[..4], "{test[9..]}={if test.ends_with("TT") { "T" } else { "F" }}", true)
+  }
+
+  files: [(Str, [u8])] = [("plan.json", plan_text("a and b", rigs, tests)), ("bad.json", "[]")]
+  scenarios.run(main, autostart: false, files: files, other_programs: fake_driver, scene)
+}
+
+test "two rigs work at once, and the tests that aren't needed are dropped" with scenarios {
+  with_lab(["r0 air ice", "r1 sea"], () => {
+    started = Clock.now()
+    ended = run_command(command)
+    expect ended.exit_code == 0
+    expect ended.stdout == """
+      Build B7: 2 of 2 conditions shown
+
+      Evidence pairs
+        warn: a
+          a=T b=T -> T  (air1 on r0)
+          a=F b=T -> F  (air2 on r0)
+        warn: b
+          a=T b=T -> T  (air1 on r0)
+          a=T b=F -> F  (sea1 on r1)
+
+      Tests
+        air1: passed on r0
+        air2: passed on r0
+        sea1: passed on r1
+        sea2: dropped, as all that it was predicted to show is shown
+        ice1: dropped, as all that it was predicted to show is shown
+
+      """
+    expect Clock.now() - started < 13m
+  })
+}
+
+test "a trace that differs from its prediction leads to a new partner" with scenarios {
+  with_lab(["r0 air sea ice"], () => {
+    Rigs.set_trace("sea1", "FF=F", true)
+    ended = run_command(command)
+    expect ended.exit_code == 0 and ended.stdout.contains("a=T b=F -> F  (ice1 on r0)")
+  })
+}
+
+test "a failed test isn't evidence, and what it would have shown is lacking" with scenarios {
+  with_lab(["r0 air sea ice", "r1 air sea ice"], () => {
+    Rigs.set_trace("air1", "TT=T", false)
+    ended = run_command(command)
+    expect ended.exit_code == 1 and ended.stdout.starts_with("Build B7: 0 of 2 conditions shown")
+    expect Rigs.jobs().count(job => job.ends_with("air1")) == 1
+  })
+}
+
+test "a test moves to another rig if its own hangs or has the wrong build" with scenarios {
+  with_lab(["r0 air", "r1 air sea ice"], () => {
+    match each(0..3) {
+      0 => Rigs.hang("configure r0 air")
+      1 => Rigs.hang("run r0 air1")
+      else => Rigs.set_build("r0", "B6")
+    }
+
+    ended = run_command("{command} --timeout 15m")
+    expect ended.exit_code == 0 and ended.stdout.contains("air1: passed on r1")
+    expect ended.stdout.contains("Warnings\n  air1 on r0: ")
+  })
+}
+
+test "the rigs' rules hold in whatever order their tasks run" with scenarios {
+  with_lab(["r0 air sea ice", "r1 air sea ice", "r2 air sea ice"], () => {
+    Rigs.set_trace("sea1", "TF=F", false)
+    for test in ["air2", "sea2"] { Rigs.set_trace(test, "FF=F", true) }
+    ended = simulate(only: [], () => run_command(command))
+    expect ended.exit_code == 1 and ended.stdout.starts_with("Build B7: 1 of 2 conditions shown")
+    runs = Rigs.jobs().filter(job => job.starts_with("run")).map(job => Text(job[7..]))
+    expect runs.sorted() == ["air1", "air2", "ice1", "sea1", "sea2"]
+  })
+}
+
+test "no rig is touched if the command line or the plan is wrong" with scenarios {
+  with_lab(["r0 air sea ice"], () => {
+    expect run_command("x --driver /opt/rig")
+      == CommandResult { exit_code: 2, stderr: "mcdc: \"x\": no such file or folder\n" }
+    expect run_command("bad.json --driver /opt/rig").stderr.starts_with("mcdc: bad.json: ")
+    expect run_command("plan.json").exit_code == 2
+    expect run_command("{command} --timeout 0s").exit_code == 2
+    expect Rigs.jobs().is_empty()
+  })
+}

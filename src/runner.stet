@@ -1,0 +1,86 @@
+// Runs a campaign with a task for each rig. The tasks share the campaign through one port, whose
+// methods don't wait, so a job's result and the jobs that follow from it are a single step.
+import io
+import tasks
+import ./campaign { Campaign }
+import ./driver { Driver }
+import ./partners { Prospects }
+import ./plan { Plan, RigId, TestId }
+import ./scheduler
+import ./trace { Trace }
+
+type Job = configure(TestId) | run(TestId)
+type JobResult = configured | traced(Trace) | fault(Text)
+
+type Dispatcher { campaign: Campaign, prospects: Prospects }
+
+shared port Lab = Dispatcher { job_for, is_over, end_job, snapshot }
+
+const jobs_changed = tasks.Notify.new()
+
+fn Dispatcher.job_for(self, rig: RigId) -> Job? {
+  match @campaign.rigs[rig].activity {
+    :configuring(test) => :configure(test)
+    :running(test) => :run(test)
+    :idle => none
+  }
+}
+
+fn Dispatcher.is_over(self) -> Bool { @campaign.is_idle() }
+
+fn Dispatcher.end_job(edit self, rig: RigId, ending: JobResult) {
+  match ending {
+    :configured => @campaign.finish_configuring(rig)
+    :traced(trace) => @campaign.finish_run(rig, trace)
+    :fault(message) => @campaign.fail_job(rig, message)
+  }
+
+  scheduler.assign_jobs(edit @campaign, @prospects)
+  jobs_changed.wake_all()
+}
+
+fn Dispatcher.snapshot(self) -> Campaign { @campaign }
+
+// Returns the campaign once no rig has anything left to do, or as it stands if this is canceled.
+pub fn run_campaign(plan: Plan, driver: Driver) -> Campaign {
+  prospects = Prospects.new(plan)
+  var campaign = Campaign.new(plan)
+  scheduler.assign_jobs(edit campaign, prospects)
+  with Lab = Dispatcher { campaign, prospects } {
+    tasks.each_index(plan.rigs.size, rig => serve_rig(plan, driver, rig))
+    Lab.snapshot()
+  }
+}
+
+fn serve_rig(plan: Plan, driver: Driver, rig: RigId) {
+  while next_job(rig) is some(job) {
+    ending = do_job(plan, driver, rig, job) catch fault {
+      if tasks.is_canceled() { return }  // The rig isn't to blame.
+      io.print_error("{plan.rigs[rig].name}: {fault.message}")
+      JobResult.fault(fault.message)
+    }
+
+    Lab.end_job(rig, ending)
+  }
+}
+
+// An idle rig waits for as long as any other is busy, since that one's result may give it work.
+fn next_job(rig: RigId) -> Job? {
+  _ = jobs_changed.wait_until(forever, () => Lab.job_for(rig) is not none or Lab.is_over())
+  if tasks.is_canceled() { none } else { Lab.job_for(rig) }
+}
+
+fn do_job(plan: Plan, driver: Driver, rig: RigId, job: Job) -> JobResult {
+  rig_name = plan.rigs[rig].name
+  match job {
+    :configure(test) => {
+      io.print_error("{rig_name}: configuring {plan.tests[test].setup}")
+      driver.configure(rig_name, plan.tests[test].setup)
+      :configured
+    }
+    :run(test) => {
+      io.print_error("{rig_name}: running {plan.tests[test].name}")
+      :traced(driver.run(plan, rig, test))
+    }
+  }
+}
