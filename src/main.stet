@@ -1,6 +1,7 @@
 // mcdc PLAN --driver PROGRAM [--timeout TIME]
 import cli
 import io
+import sockets
 import system
 import ./driver { Driver }
 import ./plan
@@ -41,11 +42,18 @@ fn main() -> u8 {
   rig_driver = Driver { program: options.driver.setting(), timeout: options.timeout else forever }
   rig_driver.check_exists() catch e { return give_up(:not_started, "the driver can't be run: {e}") }
 
-  campaign = runner.run_campaign(parsed, rig_driver)
+  // Rig time is scarce, so what has been shown is reported even if the campaign is interrupted.
+  (campaign, received) = sockets.until_signal(
+    [:int, :term, :hup],
+    driver.stop_grace + 20s,
+    () => runner.run_campaign(parsed, rig_driver),
+  )
+
   io.write_stdout(report.render(campaign)) catch e {
     return give_up(:report_lost, "the report is incomplete: {e}")
   }
 
+  if received is some(signal) { Signals.exit_with_signal(signal) }
   is_complete = parsed.conditions().all(condition => campaign.evidence.is_shown(condition))
   if is_complete { Exit.all_shown.code } else { Exit.some_lacking.code }
 }

@@ -1,6 +1,6 @@
 // These tests run the real main on a simulated machine, against a fake driver and its rigs.
 import tasks
-import server/scenarios { CommandResult, run_command }
+import server/scenarios { CommandResult, run_command, start_command, wait }
 import ./samples { plan_text, trace_text }
 
 shared port Rigs = FakeRigs { set_trace, set_build, hang, begin, end, reply, jobs }
@@ -149,5 +149,28 @@ test "no rig is touched if the command line or the plan is wrong" with scenarios
     expect run_command("plan.json").exit_code == 2
     expect run_command("{command} --timeout 0s").exit_code == 2
     expect Rigs.jobs().is_empty()
+  })
+}
+
+test "Ctrl-C stops the drivers, starts nothing more and reports what was shown" with scenarios {
+  with_lab(["r0 air ice", "r1 sea"], () => {
+    Rigs.hang("run r1 sea1")
+    process = start_command(command)
+    wait(1h)
+    jobs = Rigs.jobs()
+    process.signal(:int)
+    expect process.wait_for_exit(1m) == 130
+    expect Rigs.jobs() == jobs
+    expect process.stdout().starts_with("Build B7: 1 of 2 conditions shown")
+    expect process.stdout().contains("sea1: interrupted on r1")
+    expect process.stdout().ends_with("ice1: still waiting\n")
+  })
+}
+
+test "a report that can't be written isn't a success" with scenarios {
+  with_lab(["r0 air sea ice"], () => {
+    process = start_command(command)
+    process.close_output()
+    expect process.wait_for_exit(1h) == 3
   })
 }
