@@ -1,0 +1,48 @@
+#!/bin/sh
+# Runs the built program, $PROGRAM, against real driver processes. It starts in an empty folder.
+set -eu
+demo=$(dirname "$0")/../demo
+
+expect_line() { grep -qF -- "$1" out || { echo "expected '$1' in:"; cat out err; exit 1; }; }
+
+# The driver's own children have to be gone too, or they could go on using a rig.
+expect_rigs_released() {
+  for rig in iron-bird bench; do
+    flock -w 10 "$rig.lock" true || { echo "a process still holds $rig"; exit 1; }
+  done
+}
+
+code=0
+"$PROGRAM" "$demo/plan.json" --driver "$demo/rig.sh" > out 2> err || code=$?
+expect_line 'Build fwc-4.2.1: 4 of 5 conditions shown'
+expect_line 'gear-down: passed on iron-bird, but not as predicted'
+expect_line 'gear_up=F low=T flaps=F -> F  (go-around on iron-bird)'
+expect_line 'long-final: dropped'
+expect_line 'another test has to observe high_aoa=T on_ground=T -> F'
+[ "$code" = 1 ]
+
+cat > hang.sh <<'END'
+#!/bin/sh
+flock "$2.lock" sh -c 'touch "$0.started"; sleep 60' "$2"
+END
+chmod +x hang.sh
+
+# Each rig that hangs is given up on, a setup at a time.
+code=0
+"$PROGRAM" "$demo/plan.json" --driver ./hang.sh --timeout 500ms > out 2> err || code=$?
+expect_line "tailwind on iron-bird: couldn't configure ground: it timed out"
+expect_line 'level: has no result, as no rig could run it'
+[ "$code" = 1 ]
+expect_rigs_released
+
+# Both rigs are busy at once, and SIGTERM stops them and still gets a report.
+rm -f ./*.started
+"$PROGRAM" "$demo/plan.json" --driver ./hang.sh > out 2> err &
+pid=$!
+timeout 30 sh -c 'until [ -e bench.started ] && [ -e iron-bird.started ]; do sleep 0.05; done'
+kill -TERM "$pid"
+code=0
+wait "$pid" || code=$?
+expect_line 'level: still waiting'
+[ "$code" = 143 ]
+expect_rigs_released
