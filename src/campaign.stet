@@ -177,6 +177,13 @@ pub fn Campaign.finish_run(edit self, rig: RigId, trace: Trace) {
   drop_redundant(edit @statuses, @plan.tests, @evidence)
 }
 
+// The rig has to be configured again before it runs another test.
+pub fn Campaign.forget_setup(edit self, rig: RigId) {
+  require @rigs[rig].activity is :idle
+
+  @rigs[rig].setup = none
+}
+
 // Records that a rig couldn't do its job. The test then waits for another rig.
 pub fn Campaign.fail_job(edit self, rig: RigId, message: Str) {
   test = match @rigs[rig].activity {

@@ -9,6 +9,9 @@ import ./trace { Trace }
 
 pub data Driver { program: Setting, timeout: Duration }
 
+// A driver that was cut short may have left its rig in any state.
+pub data TestResult { trace: Trace, was_cut_short: Bool }
+
 // The rig didn't do its job, so nothing is known about the test.
 pub data Fault { message: Text }
 
@@ -32,21 +35,34 @@ pub fn Driver.configure(self, rig: Str, setup: Str) {
   }
 }
 
-pub fn Driver.run(self, plan: Plan, rig: RigId, test: TestId) -> Trace {
+pub fn Driver.run(self, plan: Plan, rig: RigId, test: TestId) -> TestResult {
   command: Command =
     "{@program} run {any_argument(plan.rigs[rig].name)} {any_argument(plan.tests[test].name)}"
   ended = exec.run(command, exec.Start { error: :inherit }, timeout: @timeout, stop: stop) catch e {
-    fail Fault { message: "couldn't run: {e.reason}" }
+    fault = Fault { message: "couldn't run: {e.reason}" }
+    return TestResult {
+      trace: failed_trace(e.result, plan, test) else fail fault,
+      was_cut_short: true,
+    }
   }
 
-  if ended.output_if_ok() is some(output) {
-    return trace.parse(output, plan, test) catch e { fail Fault { message: e.message } }
+  output = ended.output_if_ok() else {
+    fault = Fault { message: "couldn't run: it ended with code {ended.code()}" }
+    observed = failed_trace(ended, plan, test) else fail fault
+    return TestResult { trace: observed, was_cut_short: ended.status is not :exited(_) }
   }
 
-  // Many harnesses exit with an error when a test fails. If that were taken for a fault, the test
-  // would get a second chance on another rig, and its failure would be hidden.
-  fault = Fault { message: "couldn't run: it ended with code {ended.code()}" }
-  observed = trace.parse(ended.unchecked_output, plan, test) catch _ { fail fault }
-  if observed.passed { fail fault }
-  observed
+  observed = trace.parse(output, plan, test) catch e { fail Fault { message: e.message } }
+  TestResult { trace: observed, was_cut_short: false }
+}
+
+// A harness may exit with an error, or hang, after it has said that its test failed. If that were
+// taken for a fault, the test would get a second chance on another rig, which could hide the
+// failure.
+fn failed_trace(ended: exec.RunResult, plan: Plan, test: TestId) -> Trace? {
+  observed = trace.parse(ended.unchecked_output, plan, test) catch trace.InvalidTrace(_) {
+    return none
+  }
+
+  if observed.passed { none } else { observed }
 }

@@ -8,7 +8,7 @@ fn driver_that(script: Script) -> Driver {
   Driver { program: "/opt/rig", timeout: 1h }
 }
 
-fn run_with(script: Script) -> Trace {
+fn run_with(script: Script) -> TestResult {
   driver_that(script).run(small_plan("a", ["r0 air"], ["T0 air T"]), 0, 0)
 }
 
@@ -28,12 +28,13 @@ test "a configuration that fails is a fault" {
 }
 
 test "a run returns its trace" {
-  expect run_with(printing(true, 0)).evaluations.size == 1
+  expect run_with(printing(true, 0)).trace.evaluations.size == 1
   expect Exec.calls == [["/opt/rig", "run", "r0", "T0"]]
 }
 
 test "a test's failure is believed whatever the exit code" {
-  expect not run_with(printing(false, each(0, 1))).passed
+  ended = run_with(printing(false, each(0, 1)))
+  expect not ended.trace.passed and not ended.was_cut_short
 }
 
 test "a pass isn't believed if the driver fails" {
@@ -50,4 +51,9 @@ test "a driver that hangs is stopped" {
   }
 
   expect Exec.signals.first() == :term
+}
+
+test "a test's failure is believed even if the driver then hangs" {
+  ended = run_with(Script { steps: printing(false, 0).steps + [:sleep(2h)] })
+  expect not ended.trace.passed and ended.was_cut_short
 }

@@ -3,7 +3,7 @@ import tasks
 import server/scenarios { CommandResult, run_command, start_command, wait }
 import ./samples { plan_text, trace_text }
 
-shared port Rigs = FakeRigs { set_trace, set_build, hang, begin, end, reply, jobs }
+shared port Rigs = FakeRigs { set_trace, set_build, hang, is_hung, begin, end, reply, jobs }
 
 // The setup of a test is the start of its name, as in air1.
 type FakeRigs {
@@ -22,6 +22,8 @@ fn FakeRigs.set_trace(edit self, test: Str, observed: Str, passed: Bool) {
 fn FakeRigs.set_build(edit self, rig: Str, build: Str) { @builds[rig] = build }
 
 fn FakeRigs.hang(edit self, job: Str) { @hung.add(job) }
+
+fn FakeRigs.is_hung(self, job: Str) -> Bool { @hung.has(job) }
 
 fn FakeRigs.jobs(self) -> List<Text> { @started }
 
@@ -53,6 +55,7 @@ fn fake_driver(_name: Str) -> u8 {
   _ = tasks.sleep(Rigs.begin(verb, rig, subject))
   Rigs.end(rig)
   if verb == "run" { Console.print(Rigs.reply(rig, subject)) }
+  if Rigs.is_hung("after {subject}") { _ = tasks.sleep(100h) }
   0
 }
 
@@ -172,5 +175,16 @@ test "a report that can't be written isn't a success" with scenarios {
     process = start_command(command)
     process.close_output()
     expect process.wait_for_exit(1h) == 3
+  })
+}
+
+test "a test that fails and then hangs isn't tried again, and its rig is reset" with scenarios {
+  with_lab(["r0 air", "r1 air sea ice"], () => {
+    Rigs.set_trace("air1", "TT=T", false)
+    Rigs.hang("after air1")
+    expect run_command("{command} --timeout 15m").stdout.contains("air1: FAILED on r0")
+    expect Rigs.jobs().count(job => job.ends_with("air1")) == 1
+    expect Rigs.jobs().filter(job => job.contains("r0"))
+      == ["configure r0 air", "run r0 air1", "configure r0 air", "run r0 air2"]
   })
 }

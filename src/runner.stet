@@ -3,14 +3,13 @@
 import io
 import tasks
 import ./campaign { Campaign }
-import ./driver { Driver }
+import ./driver { Driver, TestResult }
 import ./partners { Prospects }
 import ./plan { Plan, RigId, TestId }
 import ./scheduler
-import ./trace { Trace }
 
 type Job = configure(TestId) | run(TestId)
-type JobResult = configured | traced(Trace) | fault(Text)
+type JobResult = configured | traced(TestResult) | fault(Text)
 
 type Dispatcher { campaign: Campaign, prospects: Prospects }
 
@@ -31,7 +30,10 @@ fn Dispatcher.is_over(self) -> Bool { @campaign.is_idle() }
 fn Dispatcher.end_job(edit self, rig: RigId, ending: JobResult) {
   match ending {
     :configured => @campaign.finish_configuring(rig)
-    :traced(trace) => @campaign.finish_run(rig, trace)
+    :traced(ended) => {
+      @campaign.finish_run(rig, ended.trace)
+      if ended.was_cut_short { @campaign.forget_setup(rig) }
+    }
     :fault(message) => @campaign.fail_job(rig, message)
   }
 
