@@ -50,6 +50,10 @@ pub type Campaign {
   claim every later, run in @evidence.runs {
     every earlier in 0..later { @evidence.runs[earlier].test != run.test }
   }
+  // No test is cited as its own partner.
+  claim every _, pair in @evidence.pairs {
+    @evidence.runs[pair.earlier.run].test != @evidence.runs[pair.later.run].test
+  }
 
 spec fn is_redundant(test: Test, evidence: Evidence) -> Bool {
   every condition in test.shows { evidence.pairs.has(condition) }
@@ -153,6 +157,15 @@ fn Campaign.start_run(edit self, rig: RigId, test: TestId) {
 }
 
 pub fn Campaign.finish_run(edit self, rig: RigId, trace: Trace) {
+  // A trace from the plan's build is recorded as it was read, and one from another build isn't.
+  claim if trace.build != @plan.build { @evidence.runs == old @evidence.runs }
+  claim if trace.build == @plan.build and old @rigs[rig].activity is :running(test) {
+    @evidence.runs
+      == old @evidence.runs + [
+        Run { test, rig, build: trace.build, passed: trace.passed, evaluations: trace.evaluations },
+      ]
+  }
+
   :running(test) = @rigs[rig].activity else panic("the rig is running a test")
   if trace.build != @plan.build {
     // The setup's other tests would be wasted on this rig too.

@@ -69,6 +69,9 @@ pub fn Evidence.add(edit self, take run: Run) {
   // What has been shown stays shown, so a test that was dropped is never needed again.
   claim every condition, _ in old @pairs { @pairs.has(condition) }
 
+  // A run that failed, or was on another build, changes nothing that a supplier would submit.
+  claim if not (old run).passed or (old run).build != @build { identical(@pairs, old @pairs) }
+
   if run.passed and run.build == @build {
     // The run is indexed only afterward, so that it can't be its own partner.
     add_pairs(edit @pairs, @first_runs, @runs.size, run.evaluations)
