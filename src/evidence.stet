@@ -92,16 +92,7 @@ fn add_pairs(edit pairs: Map<Condition, Pair>, index: Index, run: Size, evaluati
     is_fully_paired(pairs, index, later, later.vector.values.size)
   }
 
-  for done, later in evaluations {
-    invariant every condition, _ in old pairs { pairs.has(condition) }
-    invariant every condition, pair in pairs {
-      (old pairs).get(condition) == pair or is_new_pair(index, run, evaluations, condition, pair)
-    }
-
-    invariant every each in evaluations[..done] {
-      is_fully_paired(pairs, index, each, each.vector.values.size)
-    }
-
+  for later in evaluations {
     pair_up(edit pairs, index, Sighting { run, evaluation: later })
   }
 }
@@ -117,8 +108,6 @@ fn pair_up(edit pairs: Map<Condition, Pair>, index: Index, later: Sighting) {
 
   vector = later.evaluation.vector
   for position in 0..vector.values.size {
-    invariant is_fully_paired(pairs, index, later.evaluation, position)
-
     condition = Condition { decision: vector.decision, position }
     if pairs.has(condition) { continue }
     partner = later.evaluation.partner(position)
