@@ -22,3 +22,25 @@
    at once, or runs again after it has passed or failed.
 6. Unless it's interrupted, the command doesn't stop while a test that a rig could run is waiting,
    and it doesn't go on forever.
+
+## Other rules
+- A name that's written twice in an expression is one condition. Its name has letters, digits, `_`
+  and `.`, and isn't a number, `true` or `false`. Parentheses nest almost 500 deep.
+- A plan with an unknown field, a repeated name, an incomplete prediction or a setup that no rig has
+  is refused before any rig is touched.
+- Every rig starts in an unknown setup, so it's configured before its first test.
+- The schedule is greedy, and not always the shortest. For each condition it runs the pair that
+  would add the least rig time, and holds back the others until that falls through, even if a rig is
+  idle. A rig finishes its setup's wanted tests before it changes. It joins a setup that other rigs
+  have only if the work there would outlast its reconfiguration.
+- A job that has begun is allowed to end, even if it's no longer needed.
+- A test that fails is never run again, even if its driver then exits with an error or hangs. The
+  report shows it, but the exit code depends only on the conditions.
+- Any other error, timeout or unreadable trace is a fault of the rig, which isn't given that test
+  again and is reconfigured before its next one.
+- A rig that fails to load a setup, or reports another build in it, isn't given that setup again.
+- An evaluation that names an unknown decision or condition isn't evidence, and gets a warning. The
+  rest of its trace still counts. Unknown fields in a trace are ignored.
+- A driver's standard error is passed on, and what `configure` prints is discarded. One that's
+  stopped gets SIGTERM, and is killed with its process group within 10 seconds.
+- Nothing is saved between invocations, so a second one starts the campaign afresh.
