@@ -63,3 +63,12 @@ test "a rig gives up a setup that it can't load, or that has the wrong build" {
   expect campaign.statuses[0] == :waiting and campaign.evidence.runs.is_empty()
   expect not campaign.can_run(0, 1) and campaign.can_run(0, 2)
 }
+
+test "a campaign is stalled only while every rig is idle and one could run a waiting test" {
+  var campaign = two_rigs(["T0 sea TT"])
+  expect campaign.is_stalled()
+  campaign.start(0, 0)
+  expect not campaign.is_stalled()
+  campaign.fail_job(0, "it broke")
+  expect campaign.statuses == [:waiting] and not campaign.is_stalled()
+}

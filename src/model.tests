@@ -125,7 +125,8 @@ test "a campaign agrees with a plain model, and ends with no test left that coul
   steps: List<Step>,
 ) {
   tests = List.filled_by(candidates.size, id => {
-    "T{id} {candidates[id].setup.name} {candidates[id].predicts.map(bits => letters(bits)).join(" ")}"
+    predicts = candidates[id].predicts.map(bits => letters(bits))
+    "T{id} {candidates[id].setup.name} {predicts.join(" ")}"
   })
 
   plan = small_plan(expression_of(logic), rigs.map(rig => rig[..]), tests.map(test => test[..]))

@@ -21,6 +21,11 @@ expect_line 'long-final: dropped'
 expect_line 'another test has to observe high_aoa=T on_ground=T -> F'
 [ "$code" = 1 ]
 
+code=0
+"$PROGRAM" "$demo/plan.json" --driver ./missing.sh > out 2>&1 || code=$?
+expect_line "mcdc: the driver can't be run: no such file or folder"
+[ "$code" = 2 ]
+
 cat > hang.sh <<'END'
 #!/bin/sh
 flock "$2.lock" sh -c 'touch "$0.started"; sleep 60' "$2"
