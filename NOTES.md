@@ -12,6 +12,10 @@
   isn't evidence. The rigs have to record every condition of a decision.
 - **What if an observed outcome contradicts the expression?** Then the program or the plan is wrong,
   so that evaluation isn't evidence, and the report says so.
+- **Has a test "failed" if it says so on another build?** No. That says nothing about the build under
+  test, so the test waits for another rig, and the report warns of the wrong build.
+- **What if damaged output may or may not be a failure?** One example is a trace with two verdicts.
+  It counts as a failure, since a second run could hide a real one. The report has a warning too.
 
 ## Rules that must always hold
 1. The two runs of an evidence pair differ in exactly that one condition, and in the outcome.
@@ -36,6 +40,9 @@
 - A job that has begun is allowed to end, even if it's no longer needed.
 - A test that fails is never run again, even if its driver then exits with an error or hangs. The
   report shows it, but the exit code depends only on the conditions.
+- Output that isn't a readable trace is still a failure if it has `"passed": false` anywhere but
+  among an evaluation's values. It isn't if it names only other tests, or is well-formed JSON whose
+  own verdict is a pass. If it names no build, it counts as a failure on the plan's.
 - Any other error, timeout or unreadable trace is a fault of the rig, which isn't given that test
   again and is reconfigured before its next one.
 - A rig that fails to load a setup, or reports another build in it, isn't given that setup again.

@@ -57,3 +57,9 @@ test "a test's failure is believed even if the driver then hangs" {
   ended = run_with(Script { steps: printing(false, 0).steps + [:sleep(2h)] })
   expect not ended.trace.passed and ended.was_cut_short
 }
+
+test "a failure with no evaluations is believed however the driver ends" {
+  steps = Script { steps: [:stdout(`{"test":"T0","build":"B7","passed":false}`)] }.steps
+  script = each(Script { steps }, Script { steps, code: 1 }, Script { steps: steps + [:sleep(2h)] })
+  expect not run_with(script).trace.passed
+}

@@ -2,6 +2,7 @@
 import json { Json }
 import ./evidence { Evaluation }
 import ./plan { Mismatch, Plan, TestId, Vector }
+import ./verdict
 
 pub data Trace {
   build: Text,
@@ -24,6 +25,19 @@ WrittenTrace is Json
 data Unusable { reason: Text }
 
 pub fn parse(source: [u8], plan: Plan, test: TestId) -> Trace {
+  require test < plan.tests.size
+
+  // Rule 5: a failure isn't lost with the rest of its trace, which would get the test run again.
+  claim if fails { not verdict.says_failed(source, plan.tests[test].name) }
+
+  parse_whole(source, plan, test) catch invalid {
+    if not verdict.says_failed(source, plan.tests[test].name) { fail invalid }
+    build = verdict.other_build(source, plan.build) else plan.build
+    Trace { build, passed: false, evaluations: [], warnings: [invalid.message] }
+  }
+}
+
+fn parse_whole(source: [u8], plan: Plan, test: TestId) -> Trace {
   written = json.decode_strict<WrittenTrace>(source, ignores_unknown_names: true) catch e {
     fail InvalidTrace { message: "the trace can't be read: {e}" }
   }

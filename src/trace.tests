@@ -27,11 +27,11 @@ test "an evaluation that can't be evidence is set aside, and the rest are kept" 
   expect trace.evaluations == [evaluation("TT", true)] and trace.warnings == [warning]
 }
 
-test "a trace that's cut short, lacks a verdict, has two or is another test's is refused" {
+test "a trace that's cut short, lacks a verdict, passes twice or is another test's is refused" {
   whole = trace_text("T1", "TT=T")
   expect read_trace(whole[..each(0, 20, whole.size - 1)]) fails InvalidTrace { .. }
   expect read_trace(
-    whole.replace(`"passed":true,`, each("", `"passed":false,"passed":true,`))
+    whole.replace(`"passed":true,`, each("", `"passed":true,"passed":true,`))
   ) fails InvalidTrace { .. }
   expect read_trace(trace_text("T2", "TT=T")) fails InvalidTrace {
     message: `the trace is of another test, "T2"`,
@@ -40,4 +40,25 @@ test "a trace that's cut short, lacks a verdict, has two or is another test's is
 
 test "a rig may add fields of its own" {
   expect read_trace(trace_text("T1", "TT=T").replace(`"passed"`, `"at":5,"passed"`)).passed
+}
+
+test "a failure is believed even if the rest of its trace can't be read" {
+  (from, to) = each(
+    (`,"evaluations":[`, `,"seen":[`),
+    (`"outcome":true`, `"outcome":"yes"`),
+    (`"a":true`, `"a":1`),
+    (`"a":true`, `"a":true,"a":true`),
+    (`"passed":false`, `"passed":false,"passed":true`),
+    (`"build":"B7",`, ""),
+    (`]}`, ""),
+  )
+
+  trace = read_trace(trace_text("T1", "TT=T", passed: false).replace(from, to))
+  expect not trace.passed and trace.build == "B7" and trace.evaluations.is_empty()
+  expect trace.warnings.size == 1 and trace.warnings[0].starts_with("the trace can't be read: ")
+}
+
+test "an unreadable failure of another test, or on another build, isn't this one's" {
+  expect read_trace(`{"test":"T2","build":"B7","passed":false}`) fails InvalidTrace { .. }
+  expect read_trace(`{"test":"T1","build":"B6","passed":false}`).build == "B6"
 }

@@ -26,6 +26,35 @@ code=0
 expect_line "mcdc: the driver can't be run: no such file or folder"
 [ "$code" = 2 ]
 
+# The first run fails with no evaluations, and any later one would pass. The other rig, which has the
+# same setup, mustn't give that test a second chance.
+cat > plan.json <<'END'
+{"build": "B", "decisions": [{"name": "d", "expression": "a"}],
+ "rigs": [{"name": "r0", "setups": ["s"]}, {"name": "r1", "setups": ["s"]}],
+ "tests": [{"name": "tt", "setup": "s", "predicts": [{"decision": "d", "values": {"a": true}}]},
+           {"name": "ff", "setup": "s", "predicts": [{"decision": "d", "values": {"a": false}}]}]}
+END
+cat > flaky.sh <<'END'
+#!/bin/sh
+[ "$1" = run ] || exit 0
+echo "$3" >> runs
+if mkdir failed 2> /dev/null; then
+  printf '{"test":"%s","build":"B","passed":false}' "$3"
+  exit 1
+fi
+if [ "$3" = tt ]; then a=true; else a=false; fi
+printf '{"test":"%s","build":"B","passed":true,"evaluations":[' "$3"
+printf '{"decision":"d","values":{"a":%s},"outcome":%s}]}' $a $a
+END
+chmod +x flaky.sh
+
+code=0
+"$PROGRAM" plan.json --driver ./flaky.sh > out 2> err || code=$?
+expect_line 'Build B: 0 of 1 condition shown'
+expect_line 'tt: FAILED on r0'
+[ "$code" = 1 ]
+[ "$(grep -c tt runs)" = 1 ]
+
 cat > hang.sh <<'END'
 #!/bin/sh
 flock "$2.lock" sh -c 'touch "$0.started"; sleep 60' "$2"
