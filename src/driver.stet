@@ -36,6 +36,26 @@ pub fn Driver.configure(self, rig: Str, setup: Str) {
 }
 
 pub fn Driver.run(self, plan: Plan, rig: RigId, test: TestId) -> TestResult {
+  require rig < plan.rigs.size and test < plan.tests.size
+
+  // Rule 5: however the driver ends, a failure that it printed isn't taken for a fault of the rig.
+  claim every exec.run(_, _, _, _, _, _) returned ended {
+    if failed_trace(ended, plan, test) is not none { succeeds and not result.trace.passed }
+  }
+
+  claim every exec.run(_, _, _, _, _, _) failed e {
+    if failed_trace(e.result, plan, test) is not none { succeeds and not result.trace.passed }
+  }
+
+  // Rule 2: a pass is just what the driver printed, and only if it then exited with 0.
+  claim if succeeds and result.trace.passed {
+    any exec.run(_, _, _, _, _, _) returned ended {
+      ended.status == :exited(0) and trace.parse(ended.unchecked_output, plan, test) == result.trace
+    }
+  }
+
+  claim exec.run.calls.size == 1
+
   command: Command =
     "{@program} run {any_argument(plan.rigs[rig].name)} {any_argument(plan.tests[test].name)}"
   ended = exec.run(command, exec.Start { error: :inherit }, timeout: @timeout, stop: stop) catch e {
