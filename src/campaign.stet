@@ -2,7 +2,7 @@
 // moves that this module allows.
 import json
 import ./evidence { Evidence, Run }
-import ./plan { Name, Plan, RigId, Test, TestId }
+import ./plan { Condition, Name, Plan, RigId, Test, TestId, could_show }
 import ./trace { Trace }
 
 pub type Status = waiting | running(RigId) | finished | dropped
@@ -34,6 +34,17 @@ pub type Campaign {
   // Rule 4: a test is dropped only when all that it was predicted to show is shown.
   claim every test, status in @statuses {
     if status is :dropped { is_redundant(@plan.tests[test], @evidence) }
+  }
+  // The same, without the list: no prediction of a dropped test could help a condition that's
+  // lacking.
+  claim every test, status in @statuses {
+    if status is :dropped {
+      every vector in @plan.tests[test].predictions {
+        every condition: Condition {
+          if could_show(@plan.decisions, vector, condition) { @evidence.pairs.has(condition) }
+        }
+      }
+    }
   }
   // Rule 5: a running test is on one rig, which is in its setup.
   claim every rig, state in @rigs {

@@ -70,7 +70,33 @@ fn parse_condition(edit input: scan.Scanner, edit conditions: Map<Text, Size>) -
   :condition(conditions.get_or_insert(name, next_position))
 }
 
+// What a term means. Only claims use this.
+spec fn is_true(term: Term, values: [Bool]) -> Bool {
+  match term {
+    :condition(position) => values.get(position) == true
+    :negated(inner) => not is_true(inner, values)
+    :joined(operator, terms) => {
+      true_terms = terms.count(inner => is_true(inner, values))
+      match operator {
+        :either => true_terms > 0
+        :odd => true_terms % 2 == 1
+        :both => true_terms == terms.size
+      }
+    }
+  }
+}
+
+pub spec fn Expression.holds(self, values: [Bool]) -> Bool { is_true(@root, values) }
+
+// Whether flipping this condition, and no other, would change the outcome.
+pub spec fn Expression.is_decided_by(self, values: [Bool], position: Size) -> Bool {
+  position < values.size
+    and @holds(values) != @holds(values.with_item_at(position, not values[position]))
+}
+
 fn Term.evaluate(self, values: [Bool]) -> Bool {
+  claim result == is_true(self, values)
+
   match self {
     :condition(position) => values[position]
     :negated(term) => not term.evaluate(values)
@@ -83,6 +109,7 @@ fn Term.evaluate(self, values: [Bool]) -> Bool {
 // `values` has a value for each of the conditions, in their order.
 pub fn Expression.outcome(self, values: [Bool]) -> Bool {
   require values.size == @conditions.size
+  claim result == @holds(values)
 
   @root.evaluate(values)
 }
@@ -100,6 +127,8 @@ pub fn flipped(values: [Bool], position: Size) -> List<Bool> {
 
 // Returns the position of each condition that would change the outcome if it alone were flipped.
 pub fn Expression.deciding_conditions(self, values: [Bool]) -> List<Size> {
+  claim every position: Size { result.has(position) == @is_decided_by(values, position) }
+
   outcome = @outcome(values)
   var deciding = List<Size>()
   for position in 0..values.size {

@@ -13,12 +13,28 @@ pub type Name = Text where is_name(it), "must be one line of text that doesn't b
 
 type Estimate = time.Seconds where it > 0s, "must be more than 0"
 
-pub data Plan {
-  build: Text,
-  decisions: List<Decision>,
-  decision_ids: Map<Text, DecisionId>,
-  rigs: List<Rig>,
-  tests: List<Test>,
+pub type Plan {
+  pub readonly build: Text,
+  pub readonly decisions: List<Decision>,
+  pub readonly decision_ids: Map<Text, DecisionId>,
+  pub readonly rigs: List<Rig>,
+  pub readonly tests: List<Test>,
+}
+  // Rule 4: a test's list has all that its predictions could show, and nothing else.
+  claim every test in @tests { has_right_list(test, @decisions) }
+
+spec fn has_right_list(test: Test, decisions: [Decision]) -> Bool {
+  every condition: Condition {
+    test.shows.has(condition)
+      == any vector in test.predictions { could_show(decisions, vector, condition) }
+  }
+}
+
+// Whether these values could be half of a pair for the condition.
+pub spec fn could_show(decisions: [Decision], vector: Vector, condition: Condition) -> Bool {
+  vector.decision == condition.decision
+    and vector.decision < decisions.size
+    and decisions[vector.decision].expression.is_decided_by(vector.values, condition.position)
 }
 
 pub data Decision { name: Text, expression: Expression }
@@ -100,6 +116,8 @@ fn parse_decision(written: WrittenDecision) -> Decision {
 }
 
 fn resolve_test(written: WrittenTest, decisions: [Decision], ids: Map<Text, DecisionId>) -> Test {
+  claim if succeeds { has_right_list(result, decisions) }
+
   var predictions = Set<Vector>(), shows = Set<Condition>()
   for prediction in written.predicts {
     id = ids.get(prediction.decision) else fail InvalidPlan {
@@ -160,6 +178,10 @@ pub fn Plan.conditions(self) -> List<Condition> {
 
 // Returns each condition that would change the decision's outcome if it alone were flipped.
 pub fn Vector.deciding_conditions(self, decisions: [Decision]) -> List<Condition> {
+  claim every condition: Condition {
+    result.has(condition) == could_show(decisions, self, condition)
+  }
+
   positions = decisions[@decision].expression.deciding_conditions(@values)
   positions.map(position => Condition { decision: @decision, position })
 }

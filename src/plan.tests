@@ -51,3 +51,22 @@ test "a mistake in a plan is refused, and named" {
 test "a name can't be blank, look like an option or hold a line break" {
   expect refusal("T2", each("", " ", "--all", "+x", `a\nb`)).contains("must be one line of text")
 }
+
+test "a test's list gathers what each of its predictions shows, in each decision" {
+  plan = parse("""
+    \{
+      "build": "B7",
+      "decisions": [
+        \{"name": "warn", "expression": "up and low"}, \{"name": "arm", "expression": "low or up"}
+      ],
+      "rigs": [\{"name": "bench", "setups": ["air"]}],
+      "tests": [\{"name": "T1", "setup": "air", "predicts": [
+        \{"decision": "arm", "values": \{"up": true, "low": false}},
+        \{"decision": "warn", "values": \{"up": false, "low": false}},
+        \{"decision": "warn", "values": \{"up": false, "low": true}}
+      ]}]
+    }
+    """)
+
+  expect plan.tests[0].shows.map(each => (each.decision, each.position)) == [(1, 1), (0, 0)]
+}

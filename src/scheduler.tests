@@ -1,7 +1,7 @@
 import ./campaign { Activity }
 import ./evidence { Evaluation }
 import ./plan { Plan }
-import ./samples { begin_test, run_test, small_plan }
+import ./samples { begin_test, plan_text, run_test, small_plan }
 import ./trace { Trace }
 
 fn activities(edit campaign: Campaign) -> List<Activity> {
@@ -55,10 +55,10 @@ test "rigs take different setups at once, and the versatile one is kept for the 
 }
 
 test "a second rig joins a setup only if the work would outlast its reconfiguration" {
-  var plan = small_plan("a and b", ["r0 air", "r1 air"], ["T0 air TT", "T1 air FT", "T2 air TF"])
-  (run_time, second) = each((5m, Activity.idle), (6m, Activity.configuring(1)))
-  for edit test in plan.tests { test.run_time = run_time }
-  var campaign = Campaign.new(plan)
+  text = plan_text("a and b", ["r0 air", "r1 air"], ["T0 air TT", "T1 air FT", "T2 air TF"])
+  (seconds, second) = each((300, Activity.idle), (360, Activity.configuring(1)))
+  timed = text.replace(`"predicts"`, `"seconds":` + "{seconds}" + `,"predicts"`)
+  var campaign = Campaign.new(plan.parse(timed))
   expect activities(edit campaign) == [:configuring(0), second]
 }
 
