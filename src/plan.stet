@@ -20,8 +20,45 @@ pub type Plan {
   pub readonly rigs: List<Rig>,
   pub readonly tests: List<Test>,
 }
+  claim has_right_ids(@decision_ids, @decisions)
   // Rule 4: a test's list has all that its predictions could show, and nothing else.
   claim every test in @tests { has_right_list(test, @decisions) }
+
+// A name leads to the decision of that name, and each decision can be found.
+spec fn has_right_ids(ids: Map<Text, DecisionId>, decisions: [Decision]) -> Bool {
+  (every name, id in ids { id < decisions.size and decisions[id].name == name })
+    and every id, decision in decisions { ids.get(decision.name) == id }
+}
+
+// Whether this vector is of the decision with that name, and has just the values that were named.
+pub spec fn is_as_named(
+  decisions: [Decision],
+  vector: Vector,
+  name: Str,
+  named: Map<Text, Bool?>,
+) -> Bool {
+  vector.decision < decisions.size
+    and decisions[vector.decision].name == name
+    and has_named_values(decisions[vector.decision].expression.conditions, vector.values, named)
+}
+
+spec fn has_named_values(names: [Text], values: [Bool], named: Map<Text, Bool?>) -> Bool {
+  values.size == names.size
+    and (every at, name in names { named.get(name) is some(some(value)) and value == values[at] })
+    and every name, _ in named { names.has(name) }
+}
+
+// The test has every prediction that was written for it, and no other.
+spec fn is_as_written(test: Test, written: WrittenTest, decisions: [Decision]) -> Bool {
+  test.name == written.name
+    and test.setup == written.setup
+    and (every each in written.predicts {
+      any vector in test.predictions { is_as_named(decisions, vector, each.decision, each.values) }
+    })
+    and every vector in test.predictions {
+      any each in written.predicts { is_as_named(decisions, vector, each.decision, each.values) }
+    }
+}
 
 spec fn has_right_list(test: Test, decisions: [Decision]) -> Bool {
   every condition: Condition {
@@ -77,6 +114,29 @@ fn is_name(text: Str) -> Bool {
 
 pub fn parse(source: [u8]) -> Plan {
   written = json.decode_strict<WrittenPlan>(source) catch e { fail InvalidPlan { message: "{e}" } }
+  resolve(written)
+}
+
+fn resolve(written: WrittenPlan) -> Plan {
+  claim if succeeds {
+    result.build == written.build
+      and result.rigs == written.rigs
+      and result.decisions.size == written.decisions.size
+      and result.tests.size == written.tests.size
+      and (every id, each in written.decisions { result.decisions[id].name == each.name })
+      and every id, test in written.tests {
+        is_as_written(result.tests[id], test, result.decisions)
+      }
+  }
+
+  claim if succeeds {
+    every id, each in written.decisions {
+      if expression.parse(each.expression) returns parsed {
+        result.decisions[id].expression == parsed
+      }
+    }
+  }
+
   if written.decisions.is_empty() { fail InvalidPlan { message: "there are no decisions" } }
 
   decision_ids = positions_by_name("decisions", written.decisions.map(each => each.name))
@@ -95,6 +155,11 @@ pub fn parse(source: [u8]) -> Plan {
 }
 
 fn positions_by_name(plural: Str, names: [Name]) -> Map<Text, Size> {
+  claim if succeeds {
+    (every name, position in result { position < names.size and names[position] == name })
+      and every position, name in names { result.get(name) == position }
+  }
+
   var positions = Map<Text, Size>()
   for position, name in names {
     if positions.has(name) {
@@ -116,7 +181,9 @@ fn parse_decision(written: WrittenDecision) -> Decision {
 }
 
 fn resolve_test(written: WrittenTest, decisions: [Decision], ids: Map<Text, DecisionId>) -> Test {
+  proved require has_right_ids(ids, decisions)
   claim if succeeds { has_right_list(result, decisions) }
+  claim if succeeds { is_as_written(result, written, decisions) }
 
   var predictions = Set<Vector>(), shows = Set<Condition>()
   for prediction in written.predicts {
@@ -155,6 +222,11 @@ pub fn Mismatch.describe(self) -> Text {
 
 // Puts named values in the order of the decision's conditions, which they have to match exactly.
 pub fn Decision.ordered_values(self, named: Map<Text, Bool?>) -> List<Bool> {
+  claim if succeeds { has_named_values(@expression.conditions, result, named) }
+  claim every values: List<Bool> {
+    if has_named_values(@expression.conditions, values, named) { succeeds and result == values }
+  }
+
   for name, _ in named {
     if not @expression.conditions.has(name) { fail Mismatch.unknown(name) }
   }

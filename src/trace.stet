@@ -1,7 +1,7 @@
 // Reads what a rig observed during one test.
 import json { Json }
 import ./evidence { Evaluation }
-import ./plan { Mismatch, Plan, TestId, Vector }
+import ./plan { Mismatch, Plan, TestId, Vector, is_as_named }
 import ./verdict
 
 pub data Trace {
@@ -30,17 +30,51 @@ pub fn parse(source: [u8], plan: Plan, test: TestId) -> Trace {
   // Rule 5: a failure isn't lost with the rest of its trace, which would get the test run again.
   claim if fails { not verdict.says_failed(source, plan.tests[test].name) }
 
-  parse_whole(source, plan, test) catch invalid {
+  // Rule 2: nothing is salvaged from a damaged trace but a failure.
+  claim if succeeds and result.passed { is_as_written(result, decode(source), plan, test) }
+
+  // Rule 3: a trace of this test that can be read is never refused, or cut down.
+  claim if decode(source) returns written and written.test == plan.tests[test].name {
+    succeeds and is_as_written(result, written, plan, test)
+  }
+
+  resolve_all(decode(source), plan, test) catch invalid {
     if not verdict.says_failed(source, plan.tests[test].name) { fail invalid }
     build = verdict.other_build(source, plan.build) else plan.build
     Trace { build, passed: false, evaluations: [], warnings: [invalid.message] }
   }
 }
 
-fn parse_whole(source: [u8], plan: Plan, test: TestId) -> Trace {
-  written = json.decode_strict<WrittenTrace>(source, ignores_unknown_names: true) catch e {
+spec fn is_as_written(trace: Trace, written: WrittenTrace, plan: Plan, test: TestId) -> Bool {
+  test < plan.tests.size
+    and written.test == plan.tests[test].name
+    and trace.build == written.build
+    and trace.passed == written.passed
+    and every evaluation: Evaluation {
+      trace.evaluations.has(evaluation)
+        == any each in written.evaluations { records(each, evaluation, plan) }
+    }
+}
+
+// Each value is the one that the trace gave under that condition's name, and the outcome is both
+// the trace's and the expression's.
+spec fn records(written: WrittenEvaluation, evaluation: Evaluation, plan: Plan) -> Bool {
+  vector = evaluation.vector
+  is_as_named(plan.decisions, vector, written.decision, written.values)
+    and evaluation.outcome == written.outcome
+    and evaluation.outcome == plan.decisions[vector.decision].expression.holds(vector.values)
+}
+
+fn decode(source: [u8]) -> WrittenTrace {
+  json.decode_strict<WrittenTrace>(source, ignores_unknown_names: true) catch e {
     fail InvalidTrace { message: "the trace can't be read: {e}" }
   }
+}
+
+fn resolve_all(written: WrittenTrace, plan: Plan, test: TestId) -> Trace {
+  require test < plan.tests.size
+  claim succeeds == (written.test == plan.tests[test].name)
+  claim if succeeds { is_as_written(result, written, plan, test) }
 
   // A driver that prints a stale file would otherwise credit this test with another's run.
   if written.test != plan.tests[test].name {
@@ -66,6 +100,11 @@ fn parse_whole(source: [u8], plan: Plan, test: TestId) -> Trace {
 }
 
 fn resolve(written: WrittenEvaluation, plan: Plan) -> Evaluation {
+  claim if succeeds { records(written, result, plan) }
+  claim every evaluation: Evaluation {
+    if records(written, evaluation, plan) { succeeds and result == evaluation }
+  }
+
   id = plan.decision_ids.get(written.decision)
     else fail Unusable { reason: "the plan has no decision named {json.quote(written.decision)}" }
 

@@ -62,3 +62,8 @@ test "an unreadable failure of another test, or on another build, isn't this one
   expect read_trace(`{"test":"T2","build":"B7","passed":false}`) fails InvalidTrace { .. }
   expect read_trace(`{"test":"T1","build":"B6","passed":false}`).build == "B6"
 }
+
+test "a value goes with its name, in whatever order the trace gives them" {
+  text = trace_text("T1", "TF=F").replace(`"a":true,"b":false`, `"b":true,"a":false`)
+  expect read_trace(text).evaluations == [evaluation("FT", false)]
+}
