@@ -171,12 +171,23 @@ pub fn Evaluation.partner(self, position: Size) -> Evaluation {
 
 // Returns a text such as "up=T low=F -> F".
 pub fn Evaluation.describe(self, plan: Plan) -> Text {
+  claim result == spelled(plan.decisions[@vector.decision].expression.conditions, self)
+
   var text = ""
   for position, name in plan.decisions[@vector.decision].expression.conditions {
     text.add("{name}={letter(@vector.values[position])} ")
   }
 
   "{text}-> {letter(@outcome)}"
+}
+
+// Each name is printed with the value at its own position.
+pub spec fn spelled(names: [Text], evaluation: Evaluation) -> [u8] {
+  values = range_list(0, names.size).flat_map(at => {
+    names[at].bytes + if evaluation.vector.values.get(at) == true { "=T " } else { "=F " }
+  })
+
+  values + if evaluation.outcome { "-> T" } else { "-> F" }
 }
 
 fn letter(value: Bool) -> Str {

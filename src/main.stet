@@ -33,6 +33,23 @@ fn give_up(exit: Exit, message: Str) -> u8 {
 }
 
 fn main() -> u8 {
+  // The report and the exit code are both those of the campaign that was run.
+  claim before io.write_stdout(text) {
+    any runner.run_campaign(_, _) returned campaign { text == report.render(campaign).bytes }
+  }
+
+  claim if cli.read<Options>(_, _, _, _, _) returned _ and runner.run_campaign never called {
+    result == 2
+  }
+
+  claim every runner.run_campaign(_, _) returned campaign {
+    if io.write_stdout returned _ {
+      result == if report.is_complete(campaign) { 0 } else { 1 }
+    } else {
+      result == 3
+    }
+  }
+
   options = cli.read<Options>("mcdc") catch e { return cli.report(e) }
   source = io.read(options.plan.path()) catch e { return give_up(:not_started, "{e}") }
   parsed = plan.parse(source) catch e {
@@ -54,6 +71,5 @@ fn main() -> u8 {
   }
 
   if received is some(signal) { Signals.exit_with_signal(signal) }
-  is_complete = parsed.conditions().all(condition => campaign.evidence.is_shown(condition))
-  if is_complete { Exit.all_shown.code } else { Exit.some_lacking.code }
+  if report.is_complete(campaign) { Exit.all_shown.code } else { Exit.some_lacking.code }
 }

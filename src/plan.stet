@@ -237,10 +237,34 @@ pub fn Decision.ordered_values(self, named: Map<Text, Bool?>) -> List<Bool> {
   })
 }
 
+pub spec fn Plan.has_condition(self, condition: Condition) -> Bool {
+  condition.decision < @decisions.size
+    and condition.position < @decisions[condition.decision].expression.conditions.size
+}
+
+spec fn has_no_repeats(conditions: [Condition]) -> Bool {
+  every later, condition in conditions {
+    every earlier in 0..later { conditions[earlier] != condition }
+  }
+}
+
 pub fn Plan.conditions(self) -> List<Condition> {
+  claim every condition: Condition { result.has(condition) == @has_condition(condition) }
+  claim has_no_repeats(result)
+
   var all = List<Condition>()
   for id, decision in @decisions {
+    invariant has_no_repeats(all)
+    invariant every each: Condition {
+      all.has(each) == (@has_condition(each) and each.decision < id)
+    }
+
     for position in 0..decision.expression.conditions.size {
+      invariant has_no_repeats(all)
+      invariant every each: Condition {
+        all.has(each) == (@has_condition(each) and (each.decision, each.position) < (id, position))
+      }
+
       all.push(Condition { decision: id, position })
     }
   }

@@ -1,37 +1,143 @@
 // Writes the evidence pairs, the conditions that lack one, and what became of each test.
 import ./campaign { Campaign, Warning }
-import ./evidence { Run, Sighting }
+import ./evidence { Run, Sighting, spelled }
 import ./plan { Condition, Plan, TestId }
 
 pub fn render(campaign: Campaign) -> Text {
-  plan = campaign.plan
-  halves = observed_halves(campaign)
-  var shown = List<Text>(), lacking = List<Text>()
-  for condition in plan.conditions() {
-    name = condition_name(plan, condition)
-    if campaign.evidence.pairs.get(condition) is some(pair) {
-      shown.push(entry(name, [describe(campaign, pair.earlier), describe(campaign, pair.later)]))
-    } else if halves.get(condition) is some(half) {
-      needed = half.evaluation.partner(condition.position).describe(plan)
-      lacking.push(entry(name, [describe(campaign, half), "another test has to observe {needed}"]))
-    } else {
-      lacking.push(entry(name, ["no passing test observed values at which it decides the outcome"]))
-    }
+  claim result.bytes.starts_with(
+    summary(campaign).bytes
+      + listing("Evidence pairs", pair_entries(campaign))
+      + listing("Conditions lacking a pair", lacking_entries(campaign))
+  )
+
+  summary(campaign)
+    + section("Evidence pairs", pair_entries(campaign))
+    + section("Conditions lacking a pair", lacking_entries(campaign))
+    + section("Tests", test_lines(campaign))
+    + section("Warnings", campaign.warnings.map(warning => warning_line(campaign.plan, warning)))
+}
+
+// Whether every condition of every decision has a pair.
+pub fn is_complete(campaign: Campaign) -> Bool {
+  claim result == every condition: Condition {
+    if campaign.plan.has_condition(condition) { campaign.evidence.pairs.has(condition) }
   }
 
-  total = (shown.size + lacking.size).with_noun("condition", "conditions")
-  "Build {plan.build}: {shown.size} of {total} shown\n"
-    + section("Evidence pairs", shown)
-    + section("Conditions lacking a pair", lacking)
-    + section("Tests", test_lines(campaign))
-    + section("Warnings", campaign.warnings.map(warning => warning_line(plan, warning)))
+  lacking(campaign).is_empty()
 }
 
-fn section(title: Str, entries: [Text]) -> Text {
-  if entries.is_empty() { "" } else { "\n{title}\n  {entries.join("\n  ")}\n" }
+fn shown(campaign: Campaign) -> List<Condition> {
+  claim every condition: Condition {
+    result.has(condition)
+      == (campaign.plan.has_condition(condition) and campaign.evidence.pairs.has(condition))
+  }
+
+  campaign.plan.conditions().filter(condition => campaign.evidence.is_shown(condition))
 }
 
-fn entry(title: Str, details: [Text]) -> Text { "{title}\n    {details.join("\n    ")}" }
+fn lacking(campaign: Campaign) -> List<Condition> {
+  claim every condition: Condition {
+    result.has(condition)
+      == (campaign.plan.has_condition(condition) and not campaign.evidence.pairs.has(condition))
+  }
+
+  campaign.plan.conditions().filter(condition => not campaign.evidence.is_shown(condition))
+}
+
+fn summary(campaign: Campaign) -> Text {
+  claim result.bytes.starts_with(
+    "Build ".bytes
+      + campaign.plan.build.bytes
+      + ": "
+      + signed_decimal(shown(campaign).size)
+      + " of "
+      + decimal_with_commas(campaign.plan.conditions().size)
+      + " condition"
+  )
+
+  total = campaign.plan.conditions().size.with_noun("condition", "conditions")
+  "Build {campaign.plan.build}: {shown(campaign).size} of {total} shown\n"
+}
+
+fn pair_entries(campaign: Campaign) -> List<Text> {
+  claim result.size == shown(campaign).size
+  claim every at, condition in shown(campaign) { cites_its_pair(result[at], campaign, condition) }
+
+  shown(campaign).map(condition => pair_entry(campaign, condition))
+}
+
+fn pair_entry(campaign: Campaign, condition: Condition) -> Text {
+  claim cites_its_pair(result, campaign, condition)
+
+  pair = campaign.evidence.pairs[condition]
+  halves = [describe(campaign, pair.earlier), describe(campaign, pair.later)]
+  entry(condition_name(campaign.plan, condition), halves)
+}
+
+spec fn cites_its_pair(text: Str, campaign: Campaign, condition: Condition) -> Bool {
+  pair = campaign.evidence.pairs.get(condition) else return false
+  campaign.plan.has_condition(condition)
+    and text.bytes
+      == title(campaign.plan, condition)
+        + citation(campaign, condition, pair.earlier)
+        + citation(campaign, condition, pair.later)
+}
+
+spec fn title(plan: Plan, condition: Condition) -> [u8] {
+  decision = plan.decisions.get(condition.decision) else return []
+  name = decision.expression.conditions.get(condition.position) else return []
+  decision.name.bytes + ": " + name.bytes
+}
+
+spec fn citation(campaign: Campaign, condition: Condition, sighting: Sighting) -> [u8] {
+  decision = campaign.plan.decisions.get(condition.decision) else return []
+  run = campaign.evidence.runs.get(sighting.run) else return []
+  test = campaign.plan.tests.get(run.test) else return []
+  rig = campaign.plan.rigs.get(run.rig) else return []
+  values = spelled(decision.expression.conditions, sighting.evaluation)
+  "\n    ".bytes + values + "  (" + test.name.bytes + " on " + rig.name.bytes + ")"
+}
+
+fn lacking_entries(campaign: Campaign) -> List<Text> {
+  claim result.size == lacking(campaign).size
+  claim every at, condition in lacking(campaign) {
+    result[at].bytes.starts_with(title(campaign.plan, condition) + "\n")
+  }
+
+  halves = observed_halves(campaign)
+  lacking(campaign).map(condition => lacking_entry(campaign, condition, halves))
+}
+
+fn lacking_entry(
+  campaign: Campaign,
+  condition: Condition,
+  halves: Map<Condition, Sighting>,
+) -> Text {
+  claim result.bytes.starts_with(title(campaign.plan, condition) + "\n")
+
+  name = condition_name(campaign.plan, condition)
+  half = halves.get(condition)
+    else return entry(name, ["no passing test observed values at which it decides the outcome"])
+
+  needed = half.evaluation.partner(condition.position).describe(campaign.plan)
+  entry(name, [describe(campaign, half), "another test has to observe {needed}"])
+}
+
+fn section(heading: Str, entries: [Text]) -> Text {
+  claim result == listing(heading, entries)
+
+  if entries.is_empty() { return "" }
+  var text = "\n{heading}\n"
+  for each in entries { text.add("  {each}\n") }
+  text
+}
+
+spec fn listing(heading: Str, entries: [Text]) -> [u8] {
+  if entries.size == 0 { return [] }
+  "\n".bytes + heading.bytes + "\n" + entries.flat_map(each => "  ".bytes + each.bytes + "\n")
+}
+
+fn entry(name: Str, details: [Text]) -> Text { "{name}\n    {details.join("\n    ")}" }
 
 fn condition_name(plan: Plan, condition: Condition) -> Text {
   decision = plan.decisions[condition.decision]
