@@ -131,12 +131,7 @@ pub fn Campaign.is_claimed(self, test: TestId) -> Bool {
 
 // Whether every rig is idle, though one of them could run a waiting test.
 pub fn Campaign.is_stalled(self) -> Bool {
-  if not @is_idle() { return false }
-  for test, status in @statuses {
-    if status is :waiting and @has_rig_for(test) { return true }
-  }
-
-  false
+  @is_idle() and any test, status in @statuses { status is :waiting and @has_rig_for(test) }
 }
 
 // Has an idle rig run a waiting test, or else reconfigure for it.

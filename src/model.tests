@@ -133,6 +133,7 @@ test "a campaign agrees with a plain model, and ends with no test left that coul
   prospects = Prospects.new(plan)
   var campaign = Campaign.new(plan), model = Model { logic, candidates }, jobs = 0
   loop {
+    expect not campaign.is_stalled() or scheduler.preferred_move(campaign, prospects) is not none
     scheduler.assign_jobs(edit campaign, prospects)
     model.check(campaign)
     busy = [0, 1, 2].filter(rig => campaign.rigs[rig].activity is not :idle)

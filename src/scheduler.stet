@@ -3,7 +3,7 @@ import ./campaign { Campaign }
 import ./partners { Prospects, Wanted }
 import ./plan { Condition, Name, RigId, TestId }
 
-data Move { rig: RigId, test: TestId }
+pub data Move { rig: RigId, test: TestId }
 
 // The wanted tests of one setup. Where several would show the same conditions, only one is counted.
 data Backlog { conditions: Set<Condition> = Set(), run_time: Duration = 0s }
@@ -14,14 +14,38 @@ pub fn assign_jobs(edit campaign: Campaign, prospects: Prospects) {
   claim not campaign.is_stalled()
 
   // Each job changes what the other rigs should do, so they're chosen one at a time.
-  // allow(slow-guard): `start` checks each proposed move, which only reads one rig's setups.
   while next_move(campaign, prospects) is some(move) { campaign.start(move.rig, move.test) }
-  if campaign.is_stalled() {
-    panic("a waiting test is always in a cheapest pair, or a long shot")
-  }
 }
 
+// The preferences are meant to leave no campaign stalled, and the tests expect that. The last
+// resort keeps rule 6 from depending on them, so a slip there can only cost rig time.
 fn next_move(campaign: Campaign, prospects: Prospects) -> Move? {
+  claim if result is none { not campaign.is_stalled() }
+
+  preferred_move(campaign, prospects) else last_resort(campaign)
+}
+
+fn last_resort(campaign: Campaign) -> Move? {
+  claim (result is not none) == campaign.is_stalled()
+
+  if not campaign.is_idle() { return none }
+  for test, status in campaign.statuses {
+    invariant every earlier in 0..test {
+      not (campaign.statuses[earlier] is :waiting and campaign.has_rig_for(earlier))
+    }
+
+    if status is not :waiting { continue }
+    for rig in 0..campaign.rigs.size {
+      invariant every other in 0..rig { not campaign.can_run(other, test) }
+
+      if campaign.can_run(rig, test) { return Move { rig, test } }
+    }
+  }
+
+  none
+}
+
+pub fn preferred_move(campaign: Campaign, prospects: Prospects) -> Move? {
   idle_rigs = campaign.idle_rigs()
   if idle_rigs.is_empty() { return none }
   wanted = prospects.wanted(campaign)

@@ -78,3 +78,17 @@ test "a test goes to another rig after a fault, even if that one has to be recon
   run_test(edit campaign, 0, 1, "F=F")
   expect activities(edit campaign) == [:idle, :configuring(0)]
 }
+
+test "a campaign goes on to its end even if no test is ever preferred" {
+  var campaign = Campaign.new(small_plan("a", ["r0 air", "r1 sea"], ["T0 sea T", "T1 air F"]))
+  no_prospects = Prospects.new(small_plan("a", ["r0 air"], []))
+  for (rig, test, observed) in [(1, 0, "T=T"), (0, 1, "F=F")] {
+    assign_jobs(edit campaign, no_prospects)
+    expect campaign.rigs[rig].activity == :configuring(test)
+    campaign.finish_configuring(rig)
+    campaign.finish_run(rig, samples.observing(campaign.plan, test, observed))
+  }
+
+  assign_jobs(edit campaign, no_prospects)
+  expect campaign.is_idle() and campaign.evidence.pairs.size == 1
+}
