@@ -54,9 +54,21 @@ pub type Campaign {
         and state.setup == @plan.tests[test].setup
     }
   }
+  claim every test, status in @statuses {
+    if status is :running(rig) { rig < @rigs.size and @rigs[rig].activity == :running(test) }
+  }
+  // A rig's job is for a setup that it has, and is never one that it has failed to do.
+  claim every rig, state in @rigs {
+    if state.activity is :configuring(test) | :running(test) { is_able(@plan, rig, state, test) }
+  }
   // Rule 5: a test that has passed or failed stays finished, and has no second run.
   claim every run in @evidence.runs {
     run.test < @statuses.size and @statuses[run.test] is :finished
+  }
+  claim every test, status in @statuses {
+    if status is :finished {
+      any run in @evidence.runs { run.test == test }
+    }
   }
   claim every later, run in @evidence.runs {
     every earlier in 0..later { @evidence.runs[earlier].test != run.test }
@@ -65,6 +77,14 @@ pub type Campaign {
   claim every _, pair in @evidence.pairs {
     @evidence.runs[pair.earlier.run].test != @evidence.runs[pair.later.run].test
   }
+
+spec fn is_able(plan: Plan, rig: Int, state: RigState, test: Int) -> Bool {
+  0 <= rig < plan.rigs.size
+    and 0 <= test < plan.tests.size
+    and plan.rigs[rig].setups.has(plan.tests[test].setup)
+    and not state.failed_setups.has(plan.tests[test].setup)
+    and not state.failed_tests.has(test)
+}
 
 spec fn is_redundant(test: Test, evidence: Evidence) -> Bool {
   every condition in test.shows { evidence.pairs.has(condition) }
@@ -116,6 +136,8 @@ pub fn Campaign.is_committed_to_setup(self, rig: RigId, test: TestId) -> Bool {
 pub fn Campaign.is_idle(self) -> Bool { @rigs.all(rig => rig.activity is :idle) }
 
 pub fn Campaign.idle_rigs(self) -> List<RigId> {
+  claim every rig in result { rig < @rigs.size and @rigs[rig].activity is :idle }
+
   var idle = List<RigId>()
   for rig, state in @rigs {
     if state.activity is :idle { idle.push(rig) }
@@ -134,9 +156,16 @@ pub fn Campaign.is_stalled(self) -> Bool {
   @is_idle() and any test, status in @statuses { status is :waiting and @has_rig_for(test) }
 }
 
+pub spec fn Campaign.can_start(self, rig: RigId, test: TestId) -> Bool {
+  rig < @rigs.size
+    and is_able(@plan, rig, @rigs[rig], test)
+    and @rigs[rig].activity is :idle
+    and @statuses[test] is :waiting
+}
+
 // Has an idle rig run a waiting test, or else reconfigure for it.
 pub fn Campaign.start(edit self, rig: RigId, test: TestId) {
-  require @rigs[rig].activity is :idle and @statuses[test] is :waiting and @can_run(rig, test)
+  proved require @can_start(rig, test)
 
   if @is_in_setup(rig, test) {
     @start_run(rig, test)
@@ -156,7 +185,7 @@ pub fn Campaign.finish_configuring(edit self, rig: RigId) {
 
 fn Campaign.start_run(edit self, rig: RigId, test: TestId) {
   require @rigs[rig].activity is :idle and @statuses[test] is :waiting
-  proved require @is_in_setup(rig, test)
+  proved require @is_in_setup(rig, test) and @can_run(rig, test)
 
   @rigs[rig].activity = :running(test)
   @statuses[test] = :running(rig)
@@ -174,9 +203,11 @@ pub fn Campaign.finish_run(edit self, rig: RigId, trace: Trace) {
 
   :running(test) = @rigs[rig].activity else panic("the rig is running a test")
   if trace.build != @plan.build {
+    @fail_job(rig, "it ran on the wrong build, {json.quote(trace.build)}")
+
     // The setup's other tests would be wasted on this rig too.
     @rigs[rig].failed_setups.add(@plan.tests[test].setup)
-    return @fail_job(rig, "it ran on the wrong build, {json.quote(trace.build)}")
+    return
   }
 
   for warning in trace.warnings {

@@ -40,6 +40,8 @@ pub fn Prospects.new(plan: Plan) -> Prospects {
 
 // Returns the wanted tests, with the most helpful first, and otherwise in the plan's order.
 pub fn Prospects.wanted(self, campaign: Campaign) -> List<Wanted> {
+  claim every each in result { campaign.statuses.get(each.test) == :waiting }
+
   costs = List.filled_by(campaign.statuses.size, test => remaining_cost(campaign, test))
   var helps = Map<TestId, List<Condition>>()
   for condition, halves in @halves {

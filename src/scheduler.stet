@@ -20,12 +20,14 @@ pub fn assign_jobs(edit campaign: Campaign, prospects: Prospects) {
 // The preferences are meant to leave no campaign stalled, and the tests expect that. The last
 // resort keeps rule 6 from depending on them, so a slip there can only cost rig time.
 fn next_move(campaign: Campaign, prospects: Prospects) -> Move? {
+  claim if result is some(move) { campaign.can_start(move.rig, move.test) }
   claim if result is none { not campaign.is_stalled() }
 
   preferred_move(campaign, prospects) else last_resort(campaign)
 }
 
 fn last_resort(campaign: Campaign) -> Move? {
+  claim if result is some(move) { campaign.can_start(move.rig, move.test) }
   claim (result is not none) == campaign.is_stalled()
 
   if not campaign.is_idle() { return none }
@@ -46,6 +48,8 @@ fn last_resort(campaign: Campaign) -> Move? {
 }
 
 pub fn preferred_move(campaign: Campaign, prospects: Prospects) -> Move? {
+  claim if result is some(move) { campaign.can_start(move.rig, move.test) }
+
   idle_rigs = campaign.idle_rigs()
   if idle_rigs.is_empty() { return none }
   wanted = prospects.wanted(campaign)
@@ -57,7 +61,16 @@ pub fn preferred_move(campaign: Campaign, prospects: Prospects) -> Move? {
     else reconfiguring_move(campaign, idle_rigs, unclaimed)
 }
 
+spec fn are_available(campaign: Campaign, rigs: [RigId], wanted: [Wanted]) -> Bool {
+  (every rig in rigs {
+    rig < campaign.rigs.size and campaign.rigs[rig].activity is :idle
+  }) and every each in wanted { campaign.statuses.get(each.test) == :waiting }
+}
+
 fn ready_move(campaign: Campaign, idle_rigs: [RigId], wanted: [Wanted]) -> Move? {
+  proved require are_available(campaign, idle_rigs, wanted)
+  claim if result is some(move) { campaign.can_start(move.rig, move.test) }
+
   for each in wanted {
     test = each.test
     for rig in idle_rigs {
@@ -72,6 +85,9 @@ fn ready_move(campaign: Campaign, idle_rigs: [RigId], wanted: [Wanted]) -> Move?
 
 // Prefers a setup that no rig is serving, and then the one that would help the most conditions.
 fn reconfiguring_move(campaign: Campaign, idle_rigs: [RigId], wanted: [Wanted]) -> Move? {
+  proved require are_available(campaign, idle_rigs, wanted)
+  claim if result is some(move) { campaign.can_start(move.rig, move.test) }
+
   plan = campaign.plan
   backlogs = backlogs_by_setup(campaign, wanted)
 
@@ -79,6 +95,8 @@ fn reconfiguring_move(campaign: Campaign, idle_rigs: [RigId], wanted: [Wanted]) 
   rigs = idle_rigs.sorted_by(rig => (plan.rigs[rig].reconfigure_time, plan.rigs[rig].setups.size))
   var moves = List<(Move, (Size, Int))>()
   for each in wanted {
+    invariant every move in moves { campaign.can_start(move.0.rig, move.0.test) }
+
     test = each.test
     rig = rigs.first_where(rig => campaign.can_run(rig, test)) else continue
     backlog = backlogs[plan.tests[test].setup]
