@@ -1,5 +1,7 @@
 // The state of every test and rig, and the rules for changing it. The scheduler chooses among the
 // moves that this module allows.
+part ending
+
 import json
 import ./evidence { Evidence, Run }
 import ./plan { Condition, Name, Plan, RigId, Test, TestId, could_show }
@@ -77,6 +79,9 @@ pub type Campaign {
   claim every _, pair in @evidence.pairs {
     @evidence.runs[pair.earlier.run].test != @evidence.runs[pair.later.run].test
   }
+  claim every method { identical(@plan, old @plan) }
+  // Rule 6: a campaign can't go on forever.
+  claim every method except [forget_setup] { steps_left(self) < steps_left(old self) }
 
 spec fn is_able(plan: Plan, rig: Int, state: RigState, test: Int) -> Bool {
   0 <= rig < plan.rigs.size
@@ -100,6 +105,7 @@ pub fn Campaign.new(take plan: Plan) -> Campaign {
 fn drop_redundant(edit statuses: List<Status>, tests: [Test], evidence: Evidence) {
   require statuses.size == tests.size
   claim statuses.size == tests.size
+  claim stages(statuses) <= stages(old statuses)
   claim every id, was in old statuses {
     statuses[id]
       == if was is :waiting and is_redundant(tests[id], evidence) { :dropped } else { was }
@@ -206,7 +212,11 @@ pub fn Campaign.finish_run(edit self, rig: RigId, trace: Trace) {
     @fail_job(rig, "it ran on the wrong build, {json.quote(trace.build)}")
 
     // The setup's other tests would be wasted on this rig too.
+    spec faulted = self
     @rigs[rig].failed_setups.add(@plan.tests[test].setup)
+    proof giving_up(@plan.tests, faulted.rigs[rig], @rigs[rig], test)
+    prove work_left(self) <= work_left(faulted)
+    proof less_work_is_a_step(old self, self)
     return
   }
 
@@ -230,12 +240,15 @@ pub fn Campaign.finish_run(edit self, rig: RigId, trace: Trace) {
 // The rig has to be configured again before it runs another test.
 pub fn Campaign.forget_setup(edit self, rig: RigId) {
   require @rigs[rig].activity is :idle
+  claim steps_left(self) == steps_left(old self)
 
   @rigs[rig].setup = none
 }
 
 // Records that a rig couldn't do its job. The test then waits for another rig.
 pub fn Campaign.fail_job(edit self, rig: RigId, message: Str) {
+  claim work_left(self) < work_left(old self)
+
   test = match @rigs[rig].activity {
     :idle => panic("the rig has a job")
     :configuring(test) => {
@@ -253,4 +266,7 @@ pub fn Campaign.fail_job(edit self, rig: RigId, message: Str) {
   @rigs[rig].setup = none
   @warnings.push(Warning { rig, test, message })
   drop_redundant(edit @statuses, @plan.tests, @evidence)
+  proof giving_up(@plan.tests, old @rigs[rig], @rigs[rig], test)
+  prove chances(@plan.tests, @rigs) < chances(old @plan.tests, old @rigs)
+  proof less_work_is_a_step(old self, self)
 }

@@ -2,7 +2,7 @@
 // methods don't wait, so a job's result and the jobs that follow from it are a single step.
 import io
 import tasks
-import ./campaign { Campaign }
+import ./campaign { Campaign, steps_left }
 import ./driver { Driver, TestResult }
 import ./partners { Prospects }
 import ./plan { Plan, RigId, TestId }
@@ -28,6 +28,10 @@ fn Dispatcher.job_for(self, rig: RigId) -> Job? {
 fn Dispatcher.is_over(self) -> Bool { @campaign.is_idle() }
 
 fn Dispatcher.end_job(edit self, rig: RigId, ending: JobResult) {
+  // Rule 6: only so many jobs can end, and the rigs aren't left idle with work that they could do.
+  claim steps_left(@campaign) < steps_left(old @campaign)
+  claim not @campaign.is_stalled()
+
   match ending {
     :configured => @campaign.finish_configuring(rig)
     :traced(ended) => {

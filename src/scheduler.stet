@@ -1,5 +1,5 @@
 // Gives wanted tests to idle rigs, and reconfigures a rig only when its own setup has none left.
-import ./campaign { Campaign }
+import ./campaign { Campaign, steps_left }
 import ./partners { Prospects, Wanted }
 import ./plan { Condition, Name, RigId, TestId }
 
@@ -12,9 +12,15 @@ data Backlog { conditions: Set<Condition> = Set(), run_time: Duration = 0s }
 pub fn assign_jobs(edit campaign: Campaign, prospects: Prospects) {
   // Rule 6: the rigs aren't all left idle while one of them could run a waiting test.
   claim not campaign.is_stalled()
+  claim steps_left(campaign) <= steps_left(old campaign)
+  claim terminates
 
   // Each job changes what the other rigs should do, so they're chosen one at a time.
-  while next_move(campaign, prospects) is some(move) { campaign.start(move.rig, move.test) }
+  while next_move(campaign, prospects) is some(move) {
+    decreases steps_left(campaign)
+
+    campaign.start(move.rig, move.test)
+  }
 }
 
 // The preferences are meant to leave no campaign stalled, and the tests expect that. The last
