@@ -75,6 +75,11 @@ pub type Campaign {
   claim every later, run in @evidence.runs {
     every earlier in 0..later { @evidence.runs[earlier].test != run.test }
   }
+  // All that's recorded is of the plan's rigs, tests and decisions, so it can be reported.
+  claim every run in @evidence.runs {
+    run.rig < @rigs.size and every each in run.evaluations { each.vector.fits(@plan.decisions) }
+  }
+  claim every warning in @warnings { warning.rig < @rigs.size and warning.test < @statuses.size }
   // No test is cited as its own partner.
   claim every _, pair in @evidence.pairs {
     @evidence.runs[pair.earlier.run].test != @evidence.runs[pair.later.run].test
@@ -178,9 +183,11 @@ pub fn Campaign.start(edit self, rig: RigId, test: TestId) {
   } else {
     @rigs[rig].activity = :configuring(test)
     @rigs[rig].setup = none
-    @reconfigurations += 1
+    @reconfigurations = @reconfigurations.checked_add(1) else count_overflowed()
   }
 }
+
+fn count_overflowed() -> never { panic("no campaign has 2^63 reconfigurations") }
 
 pub fn Campaign.finish_configuring(edit self, rig: RigId) {
   :configuring(test) = @rigs[rig].activity else panic("the rig is being configured")
@@ -198,6 +205,8 @@ fn Campaign.start_run(edit self, rig: RigId, test: TestId) {
 }
 
 pub fn Campaign.finish_run(edit self, rig: RigId, trace: Trace) {
+  require trace.fits(@plan)
+
   // A trace from the plan's build is recorded as it was read, and one from another build isn't.
   claim if trace.build != @plan.build { @evidence.runs == old @evidence.runs }
   claim if trace.build == @plan.build and old @rigs[rig].activity is :running(test) {

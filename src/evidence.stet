@@ -35,7 +35,7 @@ spec fn is_evidence(build: Str, runs: [Run], condition: Condition, pair: Pair) -
     and isolates(condition, pair.earlier.evaluation, pair.later.evaluation)
 }
 
-spec fn was_observed(build: Str, runs: [Run], run: Size, evaluation: Evaluation) -> Bool {
+pub spec fn was_observed(build: Str, runs: [Run], run: Size, evaluation: Evaluation) -> Bool {
   run < runs.size
     and runs[run].passed
     and runs[run].build == build

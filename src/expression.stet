@@ -3,6 +3,10 @@ import scan
 
 // A condition is known by its position in `conditions`. One that's written twice has one position.
 pub type Expression { pub readonly conditions: List<Text>, root: Term }
+  claim is_within(@root, @conditions.size)
+  claim every later, name in @conditions {
+    every earlier in 0..later { @conditions[earlier] != name }
+  }
 
 type Term = condition(Size) | negated(Term) | joined(Operator, List<Term>)
 
@@ -14,6 +18,32 @@ table Operator | word: Str | symbol: Str {
 }
 
 const name_characters = ascii_set_where(c => c is 'a'..='z' | 'A'..='Z' | '0'..='9' | '_' | '.')
+
+// Whether the term only mentions the first `count` conditions.
+spec fn is_within(term: Term, count: Int) -> Bool {
+  match term {
+    :condition(position) => position < count
+    :negated(inner) => is_within(inner, count)
+    :joined(_, terms) => every inner in terms { is_within(inner, count) }
+  }
+}
+
+proof fn stays_within(term: Term, count: Int, larger: Int) {
+  require is_within(term, count) and count <= larger
+  claim is_within(term, larger)
+
+  match term {
+    :condition(_) => {}
+    :negated(inner) => stays_within(inner, count, larger)
+    :joined(_, terms) => prove every inner in terms { is_within(inner, larger) } by {
+      stays_within(inner, count, larger)
+    }
+  }
+}
+
+spec fn is_numbered(conditions: Map<Text, Size>) -> Bool {
+  every _, position in conditions { position < conditions.size }
+}
 
 pub fn parse(text: Str) -> Expression {
   var input = scan.new(text), conditions = Map<Text, Size>()
@@ -28,17 +58,33 @@ pub fn parse(text: Str) -> Expression {
 // Parses terms that are joined by the operator at this level of precedence, or by tighter ones.
 fn parse_chain(edit input: scan.Scanner, edit conditions: Map<Text, Size>, level: Size) -> Term {
   max_depth 1999  // This keeps the stack from overflowing. Each parenthesis takes four levels.
+  proved require is_numbered(conditions)
+  claim is_numbered(conditions) and conditions.size >= old conditions.size
+  claim if succeeds { is_within(result, conditions.size) }
 
   operator = Operator.all.get(level) else return parse_operand(edit input, edit conditions)
   var terms: List<Term> = [parse_chain(edit input, edit conditions, level + 1)]
   while input.eat_keyword(operator.word, name_characters) or input.eat_token(operator.symbol) {
-    terms.push(parse_chain(edit input, edit conditions, level + 1))
+    invariant is_numbered(conditions) and conditions.size >= old conditions.size
+    invariant every term in terms { is_within(term, conditions.size) }
+
+    spec count = conditions.size
+    next = parse_chain(edit input, edit conditions, level + 1)
+    prove every term in terms { is_within(term, conditions.size) } by {
+      stays_within(term, count, conditions.size)
+    }
+
+    terms.push(next)
   }
 
   if terms.size == 1 { terms.remove(0) } else { :joined(operator, terms) }
 }
 
 fn parse_operand(edit input: scan.Scanner, edit conditions: Map<Text, Size>) -> Term {
+  proved require is_numbered(conditions)
+  claim is_numbered(conditions) and conditions.size >= old conditions.size
+  claim if succeeds { is_within(result, conditions.size) }
+
   var is_negated = false
   while input.eat_keyword("not", name_characters) or input.eat_token("!") {
     is_negated = not is_negated
@@ -95,6 +141,7 @@ pub spec fn Expression.is_decided_by(self, values: [Bool], position: Size) -> Bo
 }
 
 fn Term.evaluate(self, values: [Bool]) -> Bool {
+  proved require is_within(self, values.size)
   claim result == is_true(self, values)
 
   match self {
@@ -127,6 +174,7 @@ pub fn flipped(values: [Bool], position: Size) -> List<Bool> {
 
 // Returns the position of each condition that would change the outcome if it alone were flipped.
 pub fn Expression.deciding_conditions(self, values: [Bool]) -> List<Size> {
+  require values.size == @conditions.size
   claim every position: Size { result.has(position) == @is_decided_by(values, position) }
 
   outcome = @outcome(values)

@@ -18,17 +18,44 @@ pub data Wanted { test: TestId, helps: List<Condition> }
 
 data Offer { test: TestId, cost: Duration }
 
+// Whether every test that's mentioned is one of this plan's.
+pub spec fn Prospects.fits(self, plan: Plan) -> Bool {
+  every _, halves in @halves { are_within(halves, plan.tests.size) }
+}
+
+spec fn are_within(halves: [Half], count: Int) -> Bool {
+  every half in halves {
+    are_below(half.tests, count) and are_below(half.partners, count)
+  }
+}
+
+spec fn are_below(tests: [TestId], count: Int) -> Bool {
+  every test in tests { test < count }
+}
+
 pub fn Prospects.new(plan: Plan) -> Prospects {
+  claim result.fits(plan)
+
   var predictors = Map<Vector, List<TestId>>()
   for id, test in plan.tests {
-    for vector in test.predictions { predictors.get_or_insert(vector, []).push(id) }
+    invariant every _, tests in predictors { are_below(tests, plan.tests.size) }
+
+    for vector in test.predictions {
+      invariant every _, tests in predictors { are_below(tests, plan.tests.size) }
+
+      predictors.get_or_insert(vector, []).push(id)
+    }
   }
 
   var halves = Map<Condition, List<Half>>()
   for vector, tests in predictors {
+    invariant every _, each in halves { are_within(each, plan.tests.size) }
+
     expression = plan.decisions[vector.decision].expression
     predicted = Evaluation { vector, outcome: expression.outcome(vector.values) }
     for condition in vector.deciding_conditions(plan.decisions) {
+      invariant every _, each in halves { are_within(each, plan.tests.size) }
+
       other_half = predicted.partner(condition.position)
       half = Half { tests, other_half, partners: predictors.get(other_half.vector) else [] }
       halves.get_or_insert(condition, []).push(half)
@@ -40,17 +67,31 @@ pub fn Prospects.new(plan: Plan) -> Prospects {
 
 // Returns the wanted tests, with the most helpful first, and otherwise in the plan's order.
 pub fn Prospects.wanted(self, campaign: Campaign) -> List<Wanted> {
+  proved require @fits(campaign.plan)
   claim every each in result { campaign.statuses.get(each.test) == :waiting }
 
   costs = List.filled_by(campaign.statuses.size, test => remaining_cost(campaign, test))
   var helps = Map<TestId, List<Condition>>()
   for condition, halves in @halves {
+    invariant every id, _ in helps { id < costs.size }
+
     if campaign.evidence.is_shown(condition) { continue }
     cheapest = tests_in_cheapest_pairs(halves, costs, campaign)
-    for test in cheapest { helps.get_or_insert(test, []).push(condition) }
+    for test in cheapest {
+      invariant every id, _ in helps { id < costs.size }
+
+      helps.get_or_insert(test, []).push(condition)
+    }
+
     if cheapest.is_empty() {
       for half in halves {
-        for test in half.tests { _ = helps.get_or_insert(test, []) }
+        invariant every id, _ in helps { id < costs.size }
+
+        for test in half.tests {
+          invariant every id, _ in helps { id < costs.size }
+
+          _ = helps.get_or_insert(test, [])
+        }
       }
     }
   }
@@ -82,6 +123,9 @@ fn remaining_cost(campaign: Campaign, test: TestId) -> Duration? {
 
 // Ties are all kept, so that any rig that's free can take one of them.
 fn tests_in_cheapest_pairs(halves: [Half], costs: [Duration?], campaign: Campaign) -> Set<TestId> {
+  proved require are_within(halves, costs.size)
+  claim every test in result { test < costs.size }
+
   var least = forever, cheapest = Set<TestId>()
   for half in halves {
     is_observed = campaign.evidence.first_run_with(half.other_half) is not none
@@ -100,6 +144,8 @@ fn tests_in_cheapest_pairs(halves: [Half], costs: [Duration?], campaign: Campaig
 
 // A test can't be its own partner, so the cheapest one needs the runner-up.
 fn two_cheapest(tests: [TestId], costs: [Duration?]) -> List<Offer> {
+  proved require are_below(tests, costs.size)
+
   var offers = List<Offer>()
   for test in tests {
     cost = costs[test] else continue

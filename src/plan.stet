@@ -21,6 +21,9 @@ pub type Plan {
   pub readonly tests: List<Test>,
 }
   claim has_right_ids(@decision_ids, @decisions)
+  claim every test in @tests {
+    every vector in test.predictions { vector.fits(@decisions) }
+  }
   // Rule 4: a test's list has all that its predictions could show, and nothing else.
   claim every test in @tests { has_right_list(test, @decisions) }
 
@@ -270,6 +273,11 @@ pub fn Plan.conditions(self) -> List<Condition> {
   }
 
   all
+}
+
+// Whether this has a value for each condition of one of these decisions.
+pub fn Vector.fits(self, decisions: [Decision]) -> Bool {
+  @decision < decisions.size and @values.size == decisions[@decision].expression.conditions.size
 }
 
 // Returns each condition that would change the decision's outcome if it alone were flipped.

@@ -1,9 +1,10 @@
 // Writes the evidence pairs, the conditions that lack one, and what became of each test.
 import ./campaign { Campaign, Warning }
-import ./evidence { Run, Sighting, spelled }
-import ./plan { Condition, Plan, TestId }
+import ./evidence { Run, Sighting, spelled, was_observed }
+import ./plan { Condition, Plan, TestId, could_show }
 
 pub fn render(campaign: Campaign) -> Text {
+  claim never panics except ["deep recursion"]
   claim result.bytes.starts_with(
     summary(campaign).bytes
       + listing("Evidence pairs", pair_entries(campaign))
@@ -113,6 +114,7 @@ fn lacking_entry(
   condition: Condition,
   halves: Map<Condition, Sighting>,
 ) -> Text {
+  proved require are_observed(campaign, halves)
   claim result.bytes.starts_with(title(campaign.plan, condition) + "\n")
 
   name = condition_name(campaign.plan, condition)
@@ -152,17 +154,32 @@ fn describe(campaign: Campaign, sighting: Sighting) -> Text {
 
 // For each condition, finds the first evaluation that counts and could be half of its pair.
 fn observed_halves(campaign: Campaign) -> Map<Condition, Sighting> {
+  claim are_observed(campaign, result)
+
   var halves = Map<Condition, Sighting>()
   for number, run in campaign.evidence.runs {
+    invariant are_observed(campaign, halves)
+
     for evaluation in run.evaluations {
+      invariant are_observed(campaign, halves)
+
       if campaign.evidence.first_run_with(evaluation) != number { continue }
       for condition in evaluation.vector.deciding_conditions(campaign.plan.decisions) {
+        invariant are_observed(campaign, halves)
+
         _ = halves.get_or_insert(condition, Sighting { run: number, evaluation })
       }
     }
   }
 
   halves
+}
+
+spec fn are_observed(campaign: Campaign, halves: Map<Condition, Sighting>) -> Bool {
+  every condition, half in halves {
+    was_observed(campaign.plan.build, campaign.evidence.runs, half.run, half.evaluation)
+      and could_show(campaign.plan.decisions, half.evaluation.vector, condition)
+  }
 }
 
 fn test_lines(campaign: Campaign) -> List<Text> {

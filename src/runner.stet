@@ -12,6 +12,7 @@ type Job = configure(TestId) | run(TestId)
 type JobResult = configured | traced(TestResult) | fault(Text)
 
 type Dispatcher { campaign: Campaign, prospects: Prospects }
+  claim @prospects.fits(@campaign.plan)
 
 shared port Lab = Dispatcher { job_for, is_over, end_job, snapshot }
 
@@ -27,7 +28,22 @@ fn Dispatcher.job_for(self, rig: RigId) -> Job? {
 
 fn Dispatcher.is_over(self) -> Bool { @campaign.is_idle() }
 
+// Whether the rig has a job, and this is a way in which that job can end.
+fn Dispatcher.is_awaited(self, rig: RigId, ending: JobResult) -> Bool {
+  activity = @campaign.rigs.get(rig)?.activity else return false
+  match ending {
+    :configured => activity is :configuring(_)
+    :traced(ended) => activity is :running(_) and ended.trace.fits(@campaign.plan)
+    :fault(_) => activity is not :idle
+  }
+}
+
 fn Dispatcher.end_job(edit self, rig: RigId, ending: JobResult) {
+  require @is_awaited(rig, ending)
+
+  // A panic here would end the program, and lose the report of the whole campaign.
+  claim never panics except [campaign.count_overflowed]
+
   // Rule 6: only so many jobs can end, and the rigs aren't left idle with work that they could do.
   claim steps_left(@campaign) < steps_left(old @campaign)
   claim not @campaign.is_stalled()

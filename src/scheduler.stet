@@ -10,10 +10,14 @@ data Backlog { conditions: Set<Condition> = Set(), run_time: Duration = 0s }
 
 // Starts a job on each idle rig that has something worth doing.
 pub fn assign_jobs(edit campaign: Campaign, prospects: Prospects) {
+  proved require prospects.fits(campaign.plan)
+  claim never panics except [campaign.count_overflowed]
+
   // Rule 6: the rigs aren't all left idle while one of them could run a waiting test.
   claim not campaign.is_stalled()
   claim steps_left(campaign) <= steps_left(old campaign)
   claim terminates
+  claim identical(campaign.plan, old campaign.plan)
 
   // Each job changes what the other rigs should do, so they're chosen one at a time.
   while next_move(campaign, prospects) is some(move) {
@@ -26,6 +30,7 @@ pub fn assign_jobs(edit campaign: Campaign, prospects: Prospects) {
 // The preferences are meant to leave no campaign stalled, and the tests expect that. The last
 // resort keeps rule 6 from depending on them, so a slip there can only cost rig time.
 fn next_move(campaign: Campaign, prospects: Prospects) -> Move? {
+  proved require prospects.fits(campaign.plan)
   claim if result is some(move) { campaign.can_start(move.rig, move.test) }
   claim if result is none { not campaign.is_stalled() }
 
@@ -54,6 +59,7 @@ fn last_resort(campaign: Campaign) -> Move? {
 }
 
 pub fn preferred_move(campaign: Campaign, prospects: Prospects) -> Move? {
+  proved require prospects.fits(campaign.plan)
   claim if result is some(move) { campaign.can_start(move.rig, move.test) }
 
   idle_rigs = campaign.idle_rigs()
@@ -99,6 +105,7 @@ fn reconfiguring_move(campaign: Campaign, idle_rigs: [RigId], wanted: [Wanted]) 
 
   // Of two rigs that are equally quick, the more versatile one is kept for other setups.
   rigs = idle_rigs.sorted_by(rig => (plan.rigs[rig].reconfigure_time, plan.rigs[rig].setups.size))
+  prove every rig in rigs { idle_rigs.has(rig) }
   var moves = List<(Move, (Size, Int))>()
   for each in wanted {
     invariant every move in moves { campaign.can_start(move.0.rig, move.0.test) }
@@ -117,6 +124,9 @@ fn reconfiguring_move(campaign: Campaign, idle_rigs: [RigId], wanted: [Wanted]) 
 }
 
 fn backlogs_by_setup(campaign: Campaign, wanted: [Wanted]) -> Map<Name, Backlog> {
+  proved require every each in wanted { each.test < campaign.plan.tests.size }
+  claim every each in wanted { result.has(campaign.plan.tests[each.test].setup) }
+
   var backlogs = Map<Name, Backlog>()
   for each in wanted {
     test = campaign.plan.tests[each.test]
@@ -132,6 +142,8 @@ fn backlogs_by_setup(campaign: Campaign, wanted: [Wanted]) -> Map<Name, Backlog>
 
 // Counts the rigs that could run the test with no further reconfiguration.
 fn rigs_serving(campaign: Campaign, test: TestId) -> Size {
+  proved require test < campaign.plan.tests.size
+
   var count = 0
   for rig in 0..campaign.rigs.size {
     if campaign.is_committed_to_setup(rig, test) and campaign.can_run(rig, test) { count += 1 }

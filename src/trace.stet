@@ -13,6 +13,10 @@ pub data Trace {
   warnings: List<Text>,
 }
 
+pub fn Trace.fits(self, plan: Plan) -> Bool {
+  @evaluations.all(each => each.vector.fits(plan.decisions))
+}
+
 pub data InvalidTrace { message: Text }
 
 data WrittenTrace { test: Text, build: Text, passed: Bool, evaluations: List<WrittenEvaluation> }
@@ -29,6 +33,8 @@ pub fn parse(source: [u8], plan: Plan, test: TestId) -> Trace {
 
   // Rule 5: a failure isn't lost with the rest of its trace, which would get the test run again.
   claim if fails { not verdict.says_failed(source, plan.tests[test].name) }
+
+  claim if succeeds { result.fits(plan) }
 
   // Rule 2: nothing is salvaged from a damaged trace but a failure.
   claim if succeeds and result.passed { is_as_written(result, decode(source), plan, test) }
