@@ -85,6 +85,8 @@ pub type Campaign {
     @evidence.runs[pair.earlier.run].test != @evidence.runs[pair.later.run].test
   }
   claim every method { identical(@plan, old @plan) }
+  // Rules 3 and 5: only the end of a run changes the runs, so no verdict is ever forgotten.
+  claim every method except [finish_run] { identical(@evidence, old @evidence) }
   // Rule 6: a campaign can't go on forever.
   claim every method except [forget_setup] { steps_left(self) < steps_left(old self) }
 
@@ -210,10 +212,7 @@ pub fn Campaign.finish_run(edit self, rig: RigId, trace: Trace) {
   // A trace from the plan's build is recorded as it was read, and one from another build isn't.
   claim if trace.build != @plan.build { @evidence.runs == old @evidence.runs }
   claim if trace.build == @plan.build and old @rigs[rig].activity is :running(test) {
-    @evidence.runs
-      == old @evidence.runs + [
-        Run { test, rig, build: trace.build, passed: trace.passed, evaluations: trace.evaluations },
-      ]
+    @evidence.runs == old @evidence.runs + [trace.as_run(rig, test)]
   }
 
   :running(test) = @rigs[rig].activity else panic("the rig is running a test")
@@ -249,6 +248,7 @@ pub fn Campaign.finish_run(edit self, rig: RigId, trace: Trace) {
 // The rig has to be configured again before it runs another test.
 pub fn Campaign.forget_setup(edit self, rig: RigId) {
   require @rigs[rig].activity is :idle
+  claim @rigs[rig].setup is none
   claim steps_left(self) == steps_left(old self)
 
   @rigs[rig].setup = none

@@ -80,6 +80,10 @@ pub fn Driver.run(self, plan: Plan, rig: RigId, test: TestId) -> TestResult {
 // taken for a fault, the test would get a second chance on another rig, which could hide the
 // failure.
 fn failed_trace(ended: exec.RunResult, plan: Plan, test: TestId) -> Trace? {
+  claim if trace.parse(ended.unchecked_output, plan, test) returns printed and not printed.passed {
+    result == printed
+  }
+
   observed = trace.parse(ended.unchecked_output, plan, test) catch trace.InvalidTrace(_) {
     return none
   }

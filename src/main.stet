@@ -33,6 +33,11 @@ fn give_up(exit: Exit, message: Str) -> u8 {
 }
 
 fn main() -> u8 {
+  claim cli.read<Options>(_, _, _, _, _) called
+  claim before runner.run_campaign(given, _) {
+    any plan.parse(_) returned parsed { identical(parsed, given) }
+  }
+
   // The report and the exit code are both those of the campaign that was run.
   claim before io.write_stdout(text) {
     any runner.run_campaign(_, _) returned campaign { text == report.render(campaign).bytes }

@@ -19,6 +19,12 @@ shared port Lab = Dispatcher { job_for, is_over, end_job, snapshot }
 const jobs_changed = tasks.Notify.new()
 
 fn Dispatcher.job_for(self, rig: RigId) -> Job? {
+  claim match result {
+    some(:configure(test)) => @campaign.rigs[rig].activity == :configuring(test)
+    some(:run(test)) => @campaign.rigs[rig].activity == :running(test)
+    none => @campaign.rigs[rig].activity is :idle
+  }
+
   match @campaign.rigs[rig].activity {
     :configuring(test) => :configure(test)
     :running(test) => :run(test)
@@ -48,6 +54,15 @@ fn Dispatcher.end_job(edit self, rig: RigId, ending: JobResult) {
   claim steps_left(@campaign) < steps_left(old @campaign)
   claim not @campaign.is_stalled()
 
+  // Rules 2 and 3: a trace from the plan's build is recorded for the rig's test, and nothing else
+  // is.
+  claim if ending is :traced(ended) and ended.trace.build == @campaign.plan.build {
+    old @campaign.rigs[rig].activity is :running(test)
+      and @campaign.evidence.runs == old @campaign.evidence.runs + [ended.trace.as_run(rig, test)]
+  } else {
+    @campaign.evidence.runs == old @campaign.evidence.runs
+  }
+
   match ending {
     :configured => @campaign.finish_configuring(rig)
     :traced(ended) => {
@@ -75,6 +90,15 @@ pub fn run_campaign(plan: Plan, driver: Driver) -> Campaign {
 }
 
 fn serve_rig(plan: Plan, driver: Driver, rig: RigId) {
+  // Rule 5: the rig does just the job that it was last given, and reports how that one ended.
+  claim before do_job(_, _, used, job) {
+    used == rig and last next_job(asked) returned given and asked == rig and given == job
+  }
+
+  claim before Lab.end_job(used, ending) {
+    used == rig and if last do_job returned ended { ending == ended } else { ending is :fault(_) }
+  }
+
   while next_job(rig) is some(job) {
     ending = do_job(plan, driver, rig, job) catch fault {
       if tasks.is_canceled() { return }  // The rig isn't to blame.
@@ -93,6 +117,17 @@ fn next_job(rig: RigId) -> Job? {
 }
 
 fn do_job(plan: Plan, driver: Driver, rig: RigId, job: Job) -> JobResult {
+  claim before Driver.configure(_, name, setup) {
+    job is :configure(test) and name == plan.rigs[rig].name and setup == plan.tests[test].setup
+  }
+
+  claim before Driver.run(_, _, used, test) { used == rig and job == :run(test) }
+  claim Driver.run.calls.size + Driver.configure.calls.size == 1
+  claim every Driver.run(_, _, _, _) returned ended { succeeds and result == :traced(ended) }
+  claim if succeeds and job is :configure(_) {
+    result is :configured and Driver.configure returned _
+  }
+
   rig_name = plan.rigs[rig].name
   match job {
     :configure(test) => {

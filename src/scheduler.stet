@@ -15,9 +15,16 @@ pub fn assign_jobs(edit campaign: Campaign, prospects: Prospects) {
 
   // Rule 6: the rigs aren't all left idle while one of them could run a waiting test.
   claim not campaign.is_stalled()
+  claim every rig: RigId, test: TestId {
+    if campaign.can_start(rig, test) {
+      any state in campaign.rigs { state.activity is not :idle }
+    }
+  }
+
   claim steps_left(campaign) <= steps_left(old campaign)
   claim terminates
   claim identical(campaign.plan, old campaign.plan)
+  claim identical(campaign.evidence, old campaign.evidence)
 
   // Each job changes what the other rigs should do, so they're chosen one at a time.
   while next_move(campaign, prospects) is some(move) {

@@ -1,7 +1,7 @@
 // Reads what a rig observed during one test.
 import json { Json }
-import ./evidence { Evaluation }
-import ./plan { Mismatch, Plan, TestId, Vector, is_as_named }
+import ./evidence { Evaluation, Run }
+import ./plan { Mismatch, Plan, RigId, TestId, Vector, is_as_named }
 import ./verdict
 
 pub data Trace {
@@ -15,6 +15,10 @@ pub data Trace {
 
 pub fn Trace.fits(self, plan: Plan) -> Bool {
   @evaluations.all(each => each.vector.fits(plan.decisions))
+}
+
+pub spec fn Trace.as_run(self, rig: RigId, test: TestId) -> Run {
+  Run { test, rig, build: @build, passed: @passed, evaluations: @evaluations }
 }
 
 pub data InvalidTrace { message: Text }
