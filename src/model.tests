@@ -1,22 +1,45 @@
 // Runs generated campaigns, with surprises and faults in any order, against a plain model of the
 // rules. The model keeps three conditions in the bits of a number, and calls none of the program.
+import json { Json }
 import ./campaign { Campaign }
 import ./partners { Prospects }
-import ./samples { small_plan, trace_text }
+import ./plan
+import ./report
 import ./scheduler
 import ./trace
 
 type Bits = u8 where it < 8
-type FewBits = List<Bits> where it.size <= 3
 type Setup = air | sea | ice
 type Logic = all_three | nested | parity | select | masked
 
-data Candidate { setup: Setup, predicts: FewBits }
+// `decision` is taken modulo the number of decisions.
+data Point { decision: u8, bits: Bits }
+type FewPoints = List<Point> where it.size <= 3
+
+table Length | seconds: Int {
+  instant    | 1
+  minute     | 60
+  usual      | 600
+  year       | 31_536_000
+}
+
+data Candidate { setup: Setup, length: Length, predicts: FewPoints }
+data Bench { setups: Set<Setup>, reconfiguration: Length }
+type Logics = List<Logic> where 1 <= it.size <= 3
+type Benches = List<Bench> where 1 <= it.size <= 4
 type Candidates = List<Candidate> where it.size <= 12
 
 // How the job of one of the busy rigs ends. A configuration just succeeds, unless it's a fault.
 data Step { busy_rig: u8, ending: Ending }
-type Ending = as_predicted | observes(FewBits) | contradicts | test_fails | wrong_build | fault
+
+type Ending =
+  | as_predicted
+  | observes(FewPoints)
+  | contradicts
+  | test_fails
+  | fails_and_is_cut_short
+  | wrong_build
+  | fault
 
 table expression_of(logic: Logic) -> Str {
   :all_three => "a and b and c"
@@ -37,43 +60,99 @@ fn outcome_of(logic: Logic, bits: u8) -> Bool {
   }
 }
 
-fn letter(value: Bool) -> Str {
-  if value { "T" } else { "F" }
-}
-
-fn letters(bits: u8) -> Text {
-  "{letter((bits & 1) != 0)}{letter((bits & 2) != 0)}{letter((bits & 4) != 0)}"
-}
-
 const masks: List<u8> = [1, 2, 4]
-const rigs: List<Text> = ["r0 air sea ice", "r1 air", "r2 sea ice"]
+
+// These are in another order than the expressions have them.
+data Values { c: Bool, a: Bool, b: Bool }
+data Observation { decision: Text, values: Values, outcome: Bool }
+data Prediction { decision: Text, values: Values }
+data DecisionText { name: Text, expression: Text }
+data RigText { name: Text, setups: List<Text>, reconfigure_seconds: Int }
+data TestText { name: Text, setup: Text, seconds: Int, predicts: List<Prediction> }
+data TraceText { test: Text, build: Text, passed: Bool, evaluations: List<Observation> }
+
+data PlanText {
+  build: Text,
+  decisions: List<DecisionText>,
+  rigs: List<RigText>,
+  tests: List<TestText>,
+}
+
+PlanText is Json
+TraceText is Json
+
+fn values_of(bits: u8) -> Values {
+  Values { a: (bits & 1) != 0, b: (bits & 2) != 0, c: (bits & 4) != 0 }
+}
 
 type Model {
-  logic: Logic,
+  logics: Logics,
+  benches: Benches,
   candidates: Candidates,
-  setups: Map<Size, Setup> = Map(),  // What each rig has really loaded.
-  counted: List<(Size, u8)> = [],    // Each test that counts, and a vector that it observed.
+  setups: Map<Size, Setup> = Map(),   // What each rig has really loaded.
+  counted: List<(Size, Point)> = [],  // Each test that counts, and a point that it observed.
   judged: Set<Size> = Set(),
-  faults: Int = 0,
+  lost_setups: Set<(Size, Setup)> = Set(),  // Each rig, and what it has failed to do.
+  lost_tests: Set<(Size, Size)> = Set(),
 }
 
-fn Model.matters(self, bits: u8, mask: u8) -> Bool {
-  outcome_of(@logic, bits) != outcome_of(@logic, bits ^ mask)
+fn Model.decision_of(self, point: Point) -> Size { Int(point.decision) % @logics.size }
+
+fn Model.outcome(self, point: Point) -> Bool {
+  outcome_of(@logics[@decision_of(point)], point.bits)
 }
 
-fn Model.is_shown(self, mask: u8) -> Bool {
-  @counted.any(a => @counted.any(b => a.0 != b.0 and (a.1 ^ b.1) == mask and @matters(a.1, mask)))
+fn Model.matters(self, point: Point, mask: u8) -> Bool {
+  @outcome(point) != outcome_of(@logics[@decision_of(point)], point.bits ^ mask)
+}
+
+fn Model.is_shown(self, decision: Size, mask: u8) -> Bool {
+  seen = @counted.filter(each => @decision_of(each.1) == decision)
+  seen.any(a => seen.any(b => a.0 != b.0 and (a.1.bits ^ b.1.bits) == mask and @matters(a.1, mask)))
 }
 
 fn Model.is_redundant(self, test: Size) -> Bool {
   @candidates[test].predicts.all(
-    bits => masks.all(mask => @is_shown(mask) or not @matters(bits, mask))
+    point => masks.all(mask => @is_shown(@decision_of(point), mask) or not @matters(point, mask))
   )
 }
 
+fn Model.can_run(self, rig: Size, test: Size) -> Bool {
+  setup = @candidates[test].setup
+  @benches[rig].setups.has(setup)
+    and not @lost_setups.has((rig, setup))
+    and not @lost_tests.has((rig, test))
+}
+
+fn Model.plan_text(self) -> Text {
+  decisions = List.filled_by(@logics.size, id => {
+    DecisionText { name: "d{id}", expression: expression_of(@logics[id]) }
+  })
+
+  rigs = List.filled_by(@benches.size, id => RigText {
+    name: "r{id}",
+    setups: @benches[id].setups.map(setup => Text(setup.name)),
+    reconfigure_seconds: @benches[id].reconfiguration.seconds,
+  })
+
+  tests = List.filled_by(@candidates.size, id => TestText {
+    name: "T{id}",
+    setup: @candidates[id].setup.name,
+    seconds: @candidates[id].length.seconds,
+    predicts: @candidates[id].predicts.map(point => {
+      Prediction { decision: "d{@decision_of(point)}", values: values_of(point.bits) }
+    }),
+  })
+
+  json.encode(PlanText { build: "B7", decisions, rigs, tests })
+}
+
 fn Model.check(self, campaign: Campaign) {
-  for position, mask in masks {
-    expect campaign.evidence.is_shown(campaign.plan.conditions()[position]) == @is_shown(mask)
+  for decision in 0..@logics.size {
+    for position, mask in masks {
+      condition = plan.Condition { decision, position }
+      expect campaign.evidence.is_shown(condition) == @is_shown(decision, mask)
+    }
   }
 
   for test, status in campaign.statuses {
@@ -83,40 +162,86 @@ fn Model.check(self, campaign: Campaign) {
   }
 }
 
-// Ends a rig's job in both the model and the campaign.
-fn Model.end_job(edit self, edit campaign: Campaign, rig: Size, ending: Ending) {
-  if ending is :fault {
-    @faults += 1
-    @setups.swap_remove(rig)
-    return campaign.fail_job(rig, "it broke")
+fn Model.check_end(self, campaign: Campaign) {
+  for test, status in campaign.statuses {
+    if status is :waiting {
+      expect every rig in 0..@benches.size { not @can_run(rig, test) }
+    }
   }
 
-  match campaign.rigs[rig].activity {
-    :idle => panic("the rig is busy")
-    :configuring(test) => {
-      expect rigs[rig].contains(@candidates[test].setup.name)
-      @setups[rig] = @candidates[test].setup
-      campaign.finish_configuring(rig)
+  shown = List.filled_by(@logics.size, id => masks.count(mask => @is_shown(id, mask))).sum()
+  expect report.render(campaign).starts_with("Build B7: {shown} of {3 * @logics.size} conditions")
+  expect report.is_complete(campaign) == (shown == 3 * @logics.size)
+  expect not campaign.is_stalled()
+}
+
+// Ends a rig's job in both the model and the campaign.
+fn Model.end_job(edit self, edit campaign: Campaign, rig: Size, ending: Ending) {
+  activity = campaign.rigs[rig].activity
+  :configuring(test) | :running(test) = activity else panic("the rig is busy")
+  setup = @candidates[test].setup
+  expect @can_run(rig, test)
+  if ending is :fault {
+    if activity is :running(_) {
+      @lost_tests.add((rig, test))
+    } else {
+      @lost_setups.add((rig, setup))
     }
-    :running(test) =>
-      campaign.finish_run(rig, trace.parse(@run(rig, test, ending), campaign.plan, test))
+
+    @setups.swap_remove(rig)
+    campaign.fail_job(rig, "it broke")
+  } else if activity is :running(_) {
+    campaign.finish_run(rig, trace.parse(@run(rig, test, ending), campaign.plan, test))
+  } else {
+    @setups[rig] = setup
+    campaign.finish_configuring(rig)
   }
 }
 
 fn Model.run(edit self, rig: Size, test: Size, ending: Ending) -> Text {
-  expect @setups.get(rig) == @candidates[test].setup and not @judged.has(test)
+  setup = @candidates[test].setup
+  expect @setups.get(rig) == setup and not @judged.has(test)
   observed = if ending is :observes(other) { other } else { @candidates[test].predicts }
-  if ending is :wrong_build { @faults += 1 } else { @judged.add(test) }
+  if ending is :wrong_build { @lost_setups.add((rig, setup)) } else { @judged.add(test) }
   if ending is :as_predicted | :observes(_) {
-    for bits in observed { @counted.push((test, bits)) }
+    for point in observed { @counted.push((test, point)) }
   }
 
-  words = observed.map(bits => {
-    "{letters(bits)}={letter(outcome_of(@logic, bits) != (ending is :contradicts))}"
+  text = json.encode(TraceText {
+    test: "T{test}",
+    build: if ending is :wrong_build { "B6" } else { "B7" },
+    passed: ending is not :test_fails | :fails_and_is_cut_short,
+    evaluations: observed.map(point => Observation {
+      decision: "d{@decision_of(point)}",
+      values: values_of(point.bits),
+      outcome: @outcome(point) != (ending is :contradicts),
+    }),
   })
 
-  build = if ending is :wrong_build { "B6" } else { "B7" }
-  trace_text("T{test}", words.join(" "), ending is not :test_fails, build)
+  if ending is :fails_and_is_cut_short { text[..text.size - 5] } else { text }
+}
+
+fn Model.play(edit self, steps: [Step]) {
+  parsed = plan.parse(@plan_text())
+  prospects = Prospects.new(parsed)
+  var campaign = Campaign.new(parsed), jobs = 0
+  loop {
+    // The scheduler's last resort is never needed.
+    expect not campaign.is_stalled() or scheduler.preferred_move(campaign, prospects) is not none
+    scheduler.assign_jobs(edit campaign, prospects)
+    @check(campaign)
+    busy = List
+      .filled_by(@benches.size, rig => rig)
+      .filter(rig => campaign.rigs[rig].activity is not :idle)
+    if busy.is_empty() { return @check_end(campaign) }
+
+    step = steps.get(jobs) else Step { busy_rig: 0, ending: :as_predicted }
+    @end_job(edit campaign, busy[Int(step.busy_rig) % busy.size], step.ending)
+    jobs += 1
+
+    // At most a configuration and a run on each rig.
+    expect jobs <= 2 * @benches.size * @candidates.size
+  }
 }
 
 test "a campaign agrees with a plain model, and ends with no test left that could run" (
@@ -124,30 +249,26 @@ test "a campaign agrees with a plain model, and ends with no test left that coul
   candidates: Candidates,
   steps: List<Step>,
 ) {
-  tests = List.filled_by(candidates.size, id => {
-    predicts = candidates[id].predicts.map(bits => letters(bits))
-    "T{id} {candidates[id].setup.name} {predicts.join(" ")}"
-  })
+  setups: List<List<Setup>> = [[:air, :sea, :ice], [:air], [:sea, :ice]]
+  benches = setups.map(each => Bench { setups: Set.of(each), reconfiguration: :usual })
+  var model = Model { logics: [logic], benches, candidates }
+  model.play(steps)
+}
 
-  plan = small_plan(expression_of(logic), rigs.map(rig => rig[..]), tests.map(test => test[..]))
-  prospects = Prospects.new(plan)
-  var campaign = Campaign.new(plan), model = Model { logic, candidates }, jobs = 0
-  loop {
-    expect not campaign.is_stalled() or scheduler.preferred_move(campaign, prospects) is not none
-    scheduler.assign_jobs(edit campaign, prospects)
-    model.check(campaign)
-    busy = [0, 1, 2].filter(rig => campaign.rigs[rig].activity is not :idle)
-    if busy.is_empty() { break }
+test "so does one with any rigs, and with several decisions" (
+  logics: Logics,
+  benches: Benches,
+  candidates: Candidates,
+  steps: List<Step>,
+) {
+  var model = Model { logics, benches, candidates }
 
-    step = steps.get(jobs) else Step { busy_rig: 0, ending: :as_predicted }
-    model.end_job(edit campaign, busy[Int(step.busy_rig) % busy.size], step.ending)
-    jobs += 1
-
-    // At most a configuration and a run on each rig.
-    expect jobs <= 2 * rigs.size * candidates.size
+  // A plan is refused if no rig has some test's setup.
+  for id, candidate in candidates {
+    if not model.benches.any(bench => bench.setups.has(candidate.setup)) {
+      model.benches[id % benches.size].setups.add(candidate.setup)
+    }
   }
 
-  // Two rigs have each setup, so it takes two faults to strand a test.
-  expect model.faults >= 2 or not campaign.statuses.has(:waiting)
-  expect not campaign.is_stalled()
+  model.play(steps)
 }
