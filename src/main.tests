@@ -64,14 +64,16 @@ with Rigs = FakeRigs {}
 const command = "plan.json --driver /opt/rig"
 
 // Each test passes and observes what's predicted, unless the scene sets another trace.
-fn with_lab(rigs: [Str], scene: fn()) {
+fn with_lab(rigs: [Str], scene: fn()) { with_driver(rigs, fake_driver, scene) }
+
+fn with_driver(rigs: [Str], program: concurrent fn(Str) -> u8, scene: fn()) {
   tests: [Str] = ["air1 air TT", "air2 air FT", "sea1 sea TF", "sea2 sea FT", "ice1 ice TF"]
   for test in tests {
     Rigs.set_trace(test[..4], "{test[9..]}={if test.ends_with("TT") { "T" } else { "F" }}", true)
   }
 
   files: [(Str, [u8])] = [("plan.json", plan_text("a and b", rigs, tests)), ("bad.json", "[]")]
-  scenarios.run(main, autostart: false, files: files, other_programs: fake_driver, scene)
+  scenarios.run(main, autostart: false, files: files, other_programs: program, scene)
 }
 
 test "two rigs work at once, and the tests that aren't needed are dropped" with scenarios {
@@ -186,5 +188,85 @@ test "a test that fails and then hangs isn't tried again, and its rig is reset" 
     expect Rigs.jobs().count(job => job.ends_with("air1")) == 1
     expect Rigs.jobs().filter(job => job.contains("r0"))
       == ["configure r0 air", "run r0 air1", "configure r0 air", "run r0 air2"]
+  })
+}
+
+// What a driver prints for one run, and how it then ends.
+data Manner { output: Output, ending: Ending }
+type Output = pass | cut_pass | old_pass | silence | failure | cut_failure | noisy_failure
+type Ending = exits | errs | hangs
+type Manners = List<Manner> where it.size <= 8
+
+data LoggedRun { rig: Text, test: Text, manner: Manner }
+type Logbook { manners: List<Manner> = [], logged: List<LoggedRun> = [] }
+
+shared port Runs = Logbook { set_manners, log, all }
+
+with Runs = Logbook {}
+
+fn Logbook.set_manners(edit self, manners: [Manner]) { @manners = manners }
+
+fn Logbook.all(self) -> List<LoggedRun> { @logged }
+
+fn Logbook.log(edit self, rig: Str, test: Str) -> Manner {
+  manner = @manners.get(@logged.size) else Manner { output: :pass, ending: :exits }
+  @logged.push(LoggedRun { rig, test, manner })
+  manner
+}
+
+fn LoggedRun.has_passed(self) -> Bool { @manner == Manner { output: :pass, ending: :exits } }
+
+fn LoggedRun.has_failed(self) -> Bool { @manner.output is :failure | :cut_failure | :noisy_failure }
+
+fn unreliable_driver(_name: Str) -> u8 {
+  [verb, rig, subject] = Env.args() else panic("a driver gets three arguments")
+  _ = tasks.sleep(Rigs.begin(verb, rig, subject))
+  Rigs.end(rig)
+  if verb != "run" { return 0 }
+
+  manner = Runs.log(rig, subject)
+  pass = Rigs.reply(rig, subject)
+  failure = pass.replace(`"passed":true`, `"passed":false`)
+  Console.print(match manner.output {
+    :pass => pass
+    :cut_pass => pass[..pass.size - 9]
+    :old_pass => pass.replace("B7", "B6")
+    :silence => ""
+    :failure => failure
+    :cut_failure => failure[..failure.size - 9]
+    :noisy_failure => "booting\n{failure}\ncore dumped"
+  })
+
+  if manner.ending is :hangs { _ = tasks.sleep(100h) }
+  if manner.ending is :errs { 1 } else { 0 }
+}
+
+test "however drivers end, each verdict is final and the report agrees with the rigs' log" (
+  manners: Manners,
+) with scenarios {
+  with_driver(["r0 air sea ice", "r1 air sea", "r2 air ice"], unreliable_driver, () => {
+    Runs.set_manners(manners)
+    ended = simulate(only: [], () => run_command("{command} --timeout 15m"))
+    runs = Runs.all()
+    for at, run in runs {
+      citation = "{run.test} on {run.rig}"
+      if run.has_passed() or run.has_failed() {
+        expect runs[at + 1..].all(later => later.test != run.test)
+      }
+
+      expect ended.stdout.contains("{run.test}: FAILED on {run.rig}") == run.has_failed()
+      expect ended.stdout.contains("{run.test}: passed on {run.rig}") == run.has_passed()
+      expect run.has_passed() or not ended.stdout.contains("({citation})")
+    }
+
+    // air1 is half of both pairs, and each of them has two candidates for its other half.
+    passed = runs.filter(run => run.has_passed()).map(run => run.test)
+    shown = [["air2", "sea2"], ["sea1", "ice1"]].count(
+      partners => passed.has("air1") and partners.any(partner => passed.has(partner))
+    )
+
+    expect ended.stdout.starts_with("Build B7: {shown} of 2 conditions shown")
+    expect ended.exit_code == if shown == 2 { 0 } else { 1 }
+    expect not ended.stdout.contains("still waiting") and not ended.stdout.contains("interrupted")
   })
 }
