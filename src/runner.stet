@@ -14,6 +14,7 @@ type JobResult = configured | traced(TestResult) | fault(Text)
 type Dispatcher { campaign: Campaign, prospects: Prospects }
   claim @prospects.fits(@campaign.plan)
 
+// allow(slow-guard): `end_job` makes one pass over a trace that has just been parsed.
 shared port Lab = Dispatcher { job_for, is_over, end_job, snapshot }
 
 const jobs_changed = tasks.Notify.new()

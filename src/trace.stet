@@ -35,6 +35,9 @@ data Unusable { reason: Text }
 pub fn parse(source: [u8], plan: Plan, test: TestId) -> Trace {
   require test < plan.tests.size
 
+  // Whatever a driver prints, reading it can't end the program and lose the report.
+  claim never panics except ["deep recursion"]
+
   // Rule 5: a failure isn't lost with the rest of its trace, which would get the test run again.
   claim if fails { not verdict.says_failed(source, plan.tests[test].name) }
 
