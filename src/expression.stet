@@ -65,7 +65,6 @@ fn parse_chain(edit input: scan.Scanner, edit conditions: Map<Text, Size>, level
   operator = Operator.all.get(level) else return parse_operand(edit input, edit conditions)
   var terms: List<Term> = [parse_chain(edit input, edit conditions, level + 1)]
   while input.eat_keyword(operator.word, name_characters) or input.eat_token(operator.symbol) {
-    invariant is_numbered(conditions) and conditions.size >= old conditions.size
     invariant every term in terms { is_within(term, conditions.size) }
 
     spec count = conditions.size

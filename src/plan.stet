@@ -257,13 +257,7 @@ pub fn Plan.conditions(self) -> List<Condition> {
 
   var all = List<Condition>()
   for id, decision in @decisions {
-    invariant has_no_repeats(all)
-    invariant every each: Condition {
-      all.has(each) == (@has_condition(each) and each.decision < id)
-    }
-
     for position in 0..decision.expression.conditions.size {
-      invariant has_no_repeats(all)
       invariant every each: Condition {
         all.has(each) == (@has_condition(each) and (each.decision, each.position) < (id, position))
       }
