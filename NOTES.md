@@ -16,6 +16,8 @@
   test, so the test waits for another rig, and the report warns of the wrong build.
 - **What if damaged output may or may not be a failure?** One example is a trace with two verdicts.
   It counts as a failure, since a second run could hide a real one. The report has a warning too.
+- **Should a job have a time limit by default?** The spec gives none, so without `--timeout` a driver
+  that hangs holds up the campaign until it's interrupted.
 
 ## Rules that must always hold
 1. The two runs of an evidence pair differ in exactly that one condition, and in the outcome.
