@@ -147,6 +147,11 @@ fn resolve(written: WrittenPlan) -> Plan {
   _ = positions_by_name("tests", written.tests.map(test => test.name))
 
   decisions = written.decisions.map(each => parse_decision(each))
+
+  // These two steps keep the proof quick.
+  prove every id, each in written.decisions { decisions[id].name == each.name }
+  prove has_right_ids(decision_ids, decisions)
+
   tests = written.tests.map(test => resolve_test(test, decisions, decision_ids))
   for test in tests {
     if not written.rigs.any(rig => rig.setups.has(test.setup)) {
@@ -176,6 +181,11 @@ fn positions_by_name(plural: Str, names: [Name]) -> Map<Text, Size> {
 }
 
 fn parse_decision(written: WrittenDecision) -> Decision {
+  claim if succeeds { result.name == written.name }
+  claim if expression.parse(written.expression) returns parsed {
+    succeeds and result.expression == parsed
+  }
+
   parsed = expression.parse(written.expression) catch e {
     fail InvalidPlan { message: "decision {written.name}: {e}" }
   }
