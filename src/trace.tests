@@ -67,3 +67,23 @@ test "a value goes with its name, in whatever order the trace gives them" {
   text = trace_text("T1", "TF=F").replace(`"a":true,"b":false`, `"b":true,"a":false`)
   expect read_trace(text).evaluations == [evaluation("FT", false)]
 }
+
+test "a failure isn't hidden by a `build` or a `test` that's in another object" {
+  trace = read_trace(
+    each(
+      `{"test":"T1","passed":false,"rig":{"build":"fpga-9"}}`,
+      `{"event":"boot","build":"loader-3"} {"test":"T1","passed":false}`,
+      `{"build":"B7","passed":false,"steps":[{"test":"ram"}],"te`,
+    )
+  )
+
+  expect not trace.passed and trace.build == "B7"
+}
+
+test "a failure is believed if a wrapper adds it after the harness died among the values" {
+  expect not read_trace(`{"test":"T1","evaluations":[{"values":{"a":true,],"passed":false}`).passed
+}
+
+test "a failure is believed if its name is written with an escape" {
+  expect not read_trace(`{"test":"T1","build":"B7","pass\u0065d":false}`).passed
+}

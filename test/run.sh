@@ -80,3 +80,17 @@ wait "$pid" || code=$?
 expect_line 'level: still waiting'
 [ "$code" = 143 ]
 expect_rigs_released
+
+# Every rig waits while damaged output is searched, so that has to take time in step with its size.
+cat > stuck.sh <<'END'
+#!/bin/sh
+[ "$*" = "run r0 tt" ] || exit 0
+printf '{"values":{'
+yes '"passed":false,' | head -n 1000000
+END
+chmod +x stuck.sh
+
+code=0
+timeout -s KILL 30 "$PROGRAM" plan.json --driver ./stuck.sh > out 2> err || code=$?
+expect_line "tt on r0: the trace can't be read"
+[ "$code" = 1 ]
