@@ -1,3 +1,4 @@
+import random
 import ./samples { evaluation, small_plan, trace_text }
 
 fn read_trace(text: Str) -> Trace {
@@ -86,4 +87,68 @@ test "a failure is believed if a wrapper adds it after the harness died among th
 
 test "a failure is believed if its name is written with an escape" {
   expect not read_trace(`{"test":"T1","build":"B7","pass\u0065d":false}`).passed
+}
+
+// What a trace itself says of its test or its build.
+type Naming = unnamed | expected | other
+
+// Something that a rig prints, in a field of its own or on a line of its own.
+type Aside = other_names | expected_names | steps | opening | closing | quoted | colons
+type Asides = List<Aside> where it.size <= 3
+
+table aside_text(aside: Aside) -> Str {
+  :other_names    => `{"test":"ram","build":"fpga-9"}`
+  :expected_names => `{"test":"T1","build":"B7"}`
+  :steps          => `[{"test":"ram","passed":true},{"values":{"build":"9"}}]`
+  :opening        => `{"build":"9","why":"a { b"}`
+  :closing        => `{"why":"a } b","test":"ram"}`
+  :quoted         => `{"why":"\"a\": } \" \\","build":"9"}`
+  :colons         => `{"build":"9","words":["a",":b"]}`
+}
+
+data Failure { test: Naming, build: Naming, fields: Asides, order: u8 }
+
+fn Failure.text(self) -> Text {
+  var fields: List<Text> = [`"passed":false`]
+  if @test is :expected { fields.push(`"test":"T1"`) }
+  if @test is :other { fields.push(`"test":"T2"`) }
+  if @build is :expected { fields.push(`"build":"B7"`) }
+  if @build is :other { fields.push(`"build":"B6"`) }
+  for at, aside in @fields { fields.push("\"rig{at}\":{aside_text(aside)}") }
+
+  var rng = random.new(@order)
+  rng.shuffle(edit fields)
+  "\{{fields.join(", ")}}"
+}
+
+// Returns the build on which this output is taken to say that T1 failed.
+fn failed_build(output: Str) -> Text? {
+  trace = read_trace(output) catch InvalidTrace(_) { return none }
+  if trace.passed { none } else { trace.build }
+}
+
+test "a failure is of the test and the build that it names, whatever else the rig prints" (
+  failure: Failure,
+  before: Asides,
+  after: Asides,
+) {
+  lines = before.map(aside => Text(aside_text(aside)))
+    + [failure.text()]
+    + after.map(aside => Text(aside_text(aside)))
+  found = failed_build(lines.join("\n"))
+  if failure.test is :other {
+    expect found is none
+  } else {
+    expect found == if failure.build is :other { "B6" } else { "B7" }
+  }
+}
+
+test "a failure is believed wherever it's cut off, if it or a wrapper gave the verdict" (
+  failure: Failure,
+) {
+  whole = failure.text().replace("T2", "T1").replace("B6", "B7")
+  for size in 0..whole.size {
+    if whole[..size].contains(`"passed":false`) { expect failed_build(whole[..size]) == "B7" }
+    expect failed_build(whole[..size] + `],"passed":false}`) == "B7"
+  }
 }
