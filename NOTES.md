@@ -42,9 +42,11 @@
 - A job that has begun is allowed to end, even if it's no longer needed.
 - A test that fails is never run again, even if its driver then exits with an error or hangs. The
   report shows it, but the exit code depends only on the conditions.
-- Output that isn't a readable trace is still a failure if it has `"passed": false` anywhere but
-  among an evaluation's values. It isn't if it names only other tests, or is well-formed JSON whose
-  own verdict is a pass. If it names no build, it counts as a failure on the plan's.
+- Output that isn't a readable trace is still a failure of its test, on the plan's build, if it has
+  `"passed": false` anywhere. There are three exceptions. If that's a field of an outermost object
+  whose own `test` or `build` names another, it's that one's failure. In well-formed JSON that has a
+  verdict of its own, no other counts. And if the plan has a condition named `passed`, that's what
+  it means among an evaluation's values.
 - Any other error, timeout or unreadable trace is a fault of the rig, which isn't given that test
   again and is reconfigured before its next one.
 - A rig that fails to load a setup, or reports another build in it, isn't given that setup again.

@@ -39,7 +39,7 @@ pub fn parse(source: [u8], plan: Plan, test: TestId) -> Trace {
   claim never panics except ["deep recursion"]
 
   // Rule 5: a failure isn't lost with the rest of its trace, which would get the test run again.
-  claim if fails { not verdict.says_failed(source, plan.tests[test].name) }
+  claim if fails { verdict.failed_build(source, expected(plan, test)) is none }
 
   claim if succeeds { result.fits(plan) }
 
@@ -52,9 +52,16 @@ pub fn parse(source: [u8], plan: Plan, test: TestId) -> Trace {
   }
 
   resolve_all(decode(source), plan, test) catch invalid {
-    if not verdict.says_failed(source, plan.tests[test].name) { fail invalid }
-    build = verdict.other_build(source, plan.build) else plan.build
+    build = verdict.failed_build(source, expected(plan, test)) else fail invalid
     Trace { build, passed: false, evaluations: [], warnings: [invalid.message] }
+  }
+}
+
+fn expected(plan: Plan, test: TestId) -> verdict.Expected {
+  verdict.Expected {
+    test: plan.tests[test].name,
+    build: plan.build,
+    is_passed_a_condition: plan.decisions.any(each => each.expression.conditions.has("passed")),
   }
 }
 

@@ -85,6 +85,12 @@ test "a failure is believed if a wrapper adds it after the harness died among th
   expect not read_trace(`{"test":"T1","evaluations":[{"values":{"a":true,],"passed":false}`).passed
 }
 
+test "a `passed` among unfinished values is the verdict, unless a condition has that name" {
+  output = `{"test":"T1","evaluations":[{"values":{"passed":false}`
+  expect not read_trace(output).passed
+  expect parse(output, small_plan("passed", ["r air"], ["T1 air"]), 0) fails InvalidTrace { .. }
+}
+
 test "a failure is believed if its name is written with an escape" {
   expect not read_trace(`{"test":"T1","build":"B7","pass\u0065d":false}`).passed
 }

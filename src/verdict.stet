@@ -1,66 +1,130 @@
 // Looks for a test's failure in output that isn't a readable trace. A harness is likeliest to
-// crash, misquote a message or print stray lines when its test has just failed, so this searches
-// the bytes and relies on neither quotes nor braces being balanced.
+// crash, misquote a message or print stray lines when its test has just failed, so a verdict is
+// found whether or not quotes and braces are balanced. They only serve to tell whose it is.
 import json { Json }
+
+// The test that was run, the plan's build, and whether one of its conditions is named `passed`.
+pub data Expected { test: Str, build: Str, is_passed_a_condition: Bool }
 
 data Verdict { passed: Bool }
 
 Verdict is Json
 
-// Whether the output has `"passed": false`, and isn't plainly a pass or another test's trace.
-pub fn says_failed(output: [u8], test: Str) -> Bool {
-  has_failure(output) and not is_plain_pass(output) and other_than(output, "test", test) is none
-}
+// `value` is all that follows the colon. `object` is the offset of the last outermost `{`.
+data Field { name: Text, value: [u8], place: Place, object: Size }
 
-// Returns the build that the output names, unless it names the expected one or none at all.
-pub fn other_build(output: [u8], expected: Str) -> Text? { other_than(output, "build", expected) }
+// A field is the outermost object's own, or is in an evaluation's `values`, where a condition may
+// be named `passed`, or is anywhere else.
+type Place = own | among_values | elsewhere
 
-fn has_failure(output: [u8]) -> Bool {
-  any at in 0..output.size {
-    value_at(output, at, "passed") is some(value)
-      and value.starts_with("false")
-      and not is_among_values(output[..at])
-  }
+// What one outermost object's own fields say.
+data Statement { object: Size, test: Text? = none, build: Text? = none, has_failed: Bool = false }
+
+// Returns the build on which the output says that the test failed. A `"passed": false` is taken to
+// be about the expected test and build, unless it's an outermost object's own and that names
+// others.
+pub fn failed_build(output: [u8], expected: Expected) -> Text? {
+  verdict = plain_verdict(output)
+  if verdict == true { return none }
+
+  var found: Text? = none, statement = Statement { object: 0 }
+  each_field(output, field => {
+    if field.object != statement.object {
+      found = preferring(expected.build, found, statement.failed_build(expected))
+      statement = Statement { object: field.object }
+    }
+
+    match field.place {
+      :own => statement.add(field, expected)
+      :among_values if expected.is_passed_a_condition => {}
+      else => if field.is_failure() and verdict is none { found = expected.build }
+    }
+  })
+
+  preferring(expected.build, found, statement.failed_build(expected))
 }
 
 // In well-formed JSON, the verdict can be told from a `passed` that's inside one of the rig's
 // fields.
-fn is_plain_pass(output: [u8]) -> Bool {
-  (json.decode_strict<Verdict>(output, ignores_unknown_names: true) catch _ { return false }).passed
+fn plain_verdict(output: [u8]) -> Bool? {
+  (json.decode_strict<Verdict>(output, ignores_unknown_names: true) catch _ { return none }).passed
 }
 
-// Whether this ends inside an evaluation's `values`, where a condition may be named `passed`.
-fn is_among_values(before: [u8]) -> Bool {
-  (outside, some(inside)) = before.cut_last('{') else return false
-  name = outside.trim_end().strip_suffix(":") else return false
-  name.trim_end().ends_with(`"values"`) and not inside.has('}')
-}
+fn Field.is_failure(self) -> Bool { @name == "passed" and @value.starts_with("false") }
 
-fn other_than(output: [u8], field: Str, expected: Str) -> Text? {
-  var other: Text? = none
-  for at in 0..output.size {
-    value = value_at(output, at, field) else continue
-    text = leading_text(value) else continue
-    if text == expected { return none }
-    other = text
-  }
-
-  other
-}
-
-// If `"field":` begins at this offset, returns all that follows it.
-fn value_at(output: [u8], at: Size, field: Str) -> [u8]? {
-  name = try output[at..].strip_prefix(`"`)
-  rest = try (try name.strip_prefix(field)).strip_prefix(`"`)
-  (try rest.trim_start().strip_prefix(":")).trim_start()
-}
-
-// Returns the JSON string that these bytes begin with, unless it's cut short or malformed.
-fn leading_text(bytes: [u8]) -> Text? {
+// Returns the field's value if it's a string, unless that's cut short or runs into other output.
+fn Field.text(self) -> Text? {
   var end = 1
-  while end < bytes.size and bytes[end] != '"' {
-    end += if bytes[end] == '\\' { 2 } else { 1 }
+  while end < @value.size and @value[end] != '"' {
+    end += if @value[end] == '\\' { 2 } else { 1 }
   }
 
-  json.unquote(try (try bytes.slice(0, end + 1)).utf8())
+  quoted = try @value.slice(0, end + 1)
+  if @value[quoted.size..].trim_start().first() is not none | some(',' | '}') { return none }
+  json.unquote(try quoted.utf8())
+}
+
+fn Statement.add(edit self, field: Field, expected: Expected) {
+  if field.is_failure() { @has_failed = true }
+  if field.name == "test" { @test = preferring(expected.test, @test, field.text()) }
+  if field.name == "build" { @build = preferring(expected.build, @build, field.text()) }
+}
+
+fn Statement.failed_build(self, expected: Expected) -> Text? {
+  is_of_this_test = @test is none or @test == expected.test
+  if @has_failed and is_of_this_test { @build else expected.build } else { none }
+}
+
+// Returns the expected name if either is that, and otherwise the last one that was given.
+fn preferring(expected: Str, earlier: Text?, later: Text?) -> Text? {
+  if earlier == expected { earlier } else { later else earlier }
+}
+
+fn each_field(output: [u8], visit: fn(Field)) {
+  var object = 0, depth = 0, name_end = 0
+  var is_in_text = false, is_escaped = false, is_among_values = false
+  for at, byte in output {
+    if at < name_end { continue }
+    if byte == '"' and leading_name(output[at..]) is some((name, value)) {
+      place: Place = if is_among_values {
+        :among_values
+      } else if depth == 1 {
+        :own
+      } else {
+        :elsewhere
+      }
+
+      visit(Field { name, value, place, object })
+      if value.starts_with("\{") { is_among_values = name == "values" }
+
+      // A stray quote misleads this only as far as the next name, or the next line.
+      (name_end, is_in_text) = (output.size - value.size, false)
+    } else {
+      match byte {
+        '"' if not is_escaped => is_in_text = not is_in_text
+        '\n' => is_in_text = false
+        '{' if not is_in_text => {
+          if depth == 0 { object = at }
+          depth += 1
+        }
+        '}' if not is_in_text and depth > 0 => depth -= 1
+        else => {}
+      }
+
+      // Values hold no bracket, so they end at the first one, even if they were cut off.
+      if byte is '}' | '[' | ']' or byte == '{' and at != name_end { is_among_values = false }
+    }
+
+    is_escaped = byte == '\\' and not is_escaped
+  }
+}
+
+// If these bytes begin with `"name":`, returns the name and all that follows.
+fn leading_name(bytes: [u8]) -> (Text, [u8])? {
+  (name, rest) = (try bytes.strip_prefix(`"`)).cut('"')
+  value = (try (try rest).trim_start().strip_prefix(":")).trim_start()
+
+  // These are what's between two strings, and a quotation inside one.
+  if name.trim_start().first() is some(',' | ']' | '}') or name.ends_with("\\") { return none }
+  (try json.unquote(try (try bytes.slice(0, name.size + 2)).utf8()), value)
 }

@@ -2,6 +2,14 @@ import ./samples { trace_text }
 
 const failure = `{"test":"T1","build":"B7","passed":false`
 
+fn expecting(build: Str) -> Expected {
+  Expected { test: "T1", build, is_passed_a_condition: false }
+}
+
+fn says_failed(output: [u8], test: Str) -> Bool {
+  failed_build(output, Expected { test, build: "B7", is_passed_a_condition: true }) is not none
+}
+
 test "a failure is found whatever follows it" (rest: [u8]) {
   expect says_failed(concat([failure, rest]), "T1")
 }
@@ -40,7 +48,20 @@ test "a pass, another test's failure and a condition named `passed` aren't this 
 }
 
 test "a build is another only if it's named in full, and the expected one isn't" {
-  expect other_build(failure, "B6") == "B7"
-  expect other_build(each(failure, `{"build":"B`, "", `{"tool":{"build":"9"},"build":"B7"`), "B7")
-    is none
+  expect failed_build(failure, expecting("B6")) == "B7"
+  rest = each(`"build":"B7"`, `"build":"B`, "", `"tool":{"build":"9"},"build":"B7"`)
+  expect failed_build(`{"passed":false,` + rest, expecting("B7")) == "B7"
+}
+
+test "a failure inside a rig's field is the test's only if the output is damaged" {
+  stale = `{"test":"T0","build":"B7","passed":false,"steps":[{"passed":false}]}`
+  expect not says_failed(stale, "T1") and says_failed(stale[..stale.size - 1], "T1")
+}
+
+test "a failure that a wrapper adds is found wherever the harness's output stops" {
+  whole = trace_text("T1", "TT=T FT=F").replace(`"passed":true,`, "")
+  ending = each(`],"passed":false}`, `{"passed":false}`, "\n{failure}}")
+  for size in 0..=whole.size {
+    expect failed_build(whole[..size] + ending, expecting("B7")) == "B7"
+  }
 }

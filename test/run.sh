@@ -89,8 +89,9 @@ printf '{"values":{'
 yes '"passed":false,' | head -n 1000000
 END
 chmod +x stuck.sh
+sed 's/"a"/"passed"/g' plan.json > passed.json
 
 code=0
-timeout -s KILL 30 "$PROGRAM" plan.json --driver ./stuck.sh > out 2> err || code=$?
+timeout -s KILL 30 "$PROGRAM" passed.json --driver ./stuck.sh > out 2> err || code=$?
 expect_line "tt on r0: the trace can't be read"
 [ "$code" = 1 ]
