@@ -95,3 +95,41 @@ code=0
 timeout -s KILL 30 "$PROGRAM" passed.json --driver ./stuck.sh > out 2> err || code=$?
 expect_line "tt on r0: the trace can't be read"
 [ "$code" = 1 ]
+
+# A driver is killed while its tool is using the rig. The tool has to be gone before the next job.
+cat > crash.sh <<'END'
+#!/bin/sh
+flock -n tool.lock true || echo "$*" >> overlaps
+if [ "$1" = "$CRASH_IN" ] && mkdir "crashed-in-$1" 2> /dev/null; then
+  flock tool.lock sh -c "kill -KILL $$; sleep 20"
+fi
+END
+chmod +x crash.sh
+
+for verb in configure run; do
+  code=0
+  CRASH_IN=$verb "$PROGRAM" plan.json --driver ./crash.sh > out 2> err || code=$?
+  [ "$code" = 1 ]
+  [ -d "crashed-in-$verb" ]
+  [ ! -e overlaps ] || { echo "these began while a $verb's tool was running:"; cat overlaps; exit 1; }
+done
+
+# A script ends at once on SIGTERM, but its tool still gets the time to make the rig safe.
+cat > careful.sh <<'END'
+#!/bin/sh
+[ "$1" = "$STOP_IN" ] || exit 0
+sh -c 'trap "sleep 0.5; touch $0.safe; exit" TERM; sleep 60 & touch "$0.started"; wait' "$1" >&2
+exit 1
+END
+chmod +x careful.sh
+
+for verb in configure run; do
+  STOP_IN=$verb "$PROGRAM" plan.json --driver ./careful.sh > out 2> err &
+  pid=$!
+  timeout 30 sh -c "until [ -e $verb.started ]; do sleep 0.05; done"
+  kill -TERM "$pid"
+  code=0
+  wait "$pid" || code=$?
+  [ "$code" = 143 ]
+  [ -e "$verb.safe" ] || { echo "a $verb's tool was killed before its rig was safe"; exit 1; }
+done
