@@ -1,5 +1,6 @@
 // mcdc PLAN --driver PROGRAM [--timeout TIME]
 import cli
+import exec
 import io
 import sockets
 import system
@@ -27,6 +28,11 @@ table Exit     | code: u8 {
   not_started  | 2
   report_lost  | 3
 }
+
+claim never uses programs except [exec.run, exec.check_exists]
+
+// Rule 5: if a driver is killed or stopped, its job doesn't end while what it started is running.
+claim before exec.run(_, start, _, _, _, _) { start.group is :tree_until_exit | :tree(_) }
 
 fn give_up(exit: Exit, message: Str) -> u8 {
   io.report(exit.code, "mcdc: {system.unquoted_line(message)}")
