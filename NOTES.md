@@ -52,6 +52,8 @@
 - A rig that fails to load a setup, or reports another build in it, isn't given that setup again.
 - An evaluation that names an unknown decision or condition isn't evidence, and gets a warning. The
   rest of its trace still counts. Unknown fields in a trace are ignored.
-- A driver's standard error is passed on, and what `configure` prints is discarded. One that's
-  stopped gets SIGTERM, and is killed with its process group within 10 seconds.
+- A driver's standard error is passed on, and what `configure` prints is discarded. It has no
+  terminal, so it can't ask for a password.
+- A driver that's stopped gets SIGTERM with its process group, and all that it started is killed
+  within 10 seconds. If a driver is killed, so is all that it started.
 - Nothing is saved between invocations, so a second one starts the campaign afresh.

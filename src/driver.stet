@@ -21,11 +21,16 @@ pub const stop_grace = 10s
 // A driver may leave a process running, but its trace is in doubt if that keeps the output open.
 const stop = exec.StopOptions { grace: stop_grace, read_after: 1s }
 
+// A driver is often a script, and it's the script's tools that use the rig. So they end with a
+// driver that's killed, and share the grace period of one that's stopped. But one that exits by
+// itself may have meant to leave something running, such as a simulator.
+const start = exec.Start { error: :inherit, group: :tree_until_exit }
+
 pub fn Driver.check_exists(self) { exec.check_exists("{@program} configure") }
 
 pub fn Driver.configure(self, rig: Str, setup: Str) {
   command: Command = "{@program} configure {any_argument(rig)} {any_argument(setup)}"
-  options = exec.Start { output: :discard, error: :inherit }
+  options = exec.Start { ..start, output: :discard }
   ended = exec.run(command, options, timeout: @timeout, stop: stop) catch e {
     fail Fault { message: "couldn't configure {setup}: {e.reason}" }
   }
@@ -58,7 +63,7 @@ pub fn Driver.run(self, plan: Plan, rig: RigId, test: TestId) -> TestResult {
 
   command: Command =
     "{@program} run {any_argument(plan.rigs[rig].name)} {any_argument(plan.tests[test].name)}"
-  ended = exec.run(command, exec.Start { error: :inherit }, timeout: @timeout, stop: stop) catch e {
+  ended = exec.run(command, start, timeout: @timeout, stop: stop) catch e {
     fault = Fault { message: "couldn't run: {e.reason}" }
     return TestResult {
       trace: failed_trace(e.result, plan, test) else fail fault,

@@ -133,3 +133,15 @@ for verb in configure run; do
   [ "$code" = 143 ]
   [ -e "$verb.safe" ] || { echo "a $verb's tool was killed before its rig was safe"; exit 1; }
 done
+
+# What a driver leaves running when it exits by itself, such as a simulator, is left alone.
+cat > simulator.sh <<'END'
+#!/bin/sh
+if [ "$1" = configure ]; then (sleep 0.5; touch simulator.alive) & fi
+END
+chmod +x simulator.sh
+
+code=0
+"$PROGRAM" plan.json --driver ./simulator.sh > out 2> err || code=$?
+[ "$code" = 1 ]
+timeout 30 sh -c 'until [ -e simulator.alive ]; do sleep 0.05; done'
