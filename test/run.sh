@@ -145,3 +145,18 @@ code=0
 "$PROGRAM" plan.json --driver ./simulator.sh > out 2> err || code=$?
 [ "$code" = 1 ]
 timeout 30 sh -c 'until [ -e simulator.alive ]; do sleep 0.05; done'
+
+# A driver that's stuck printing is stopped after 1 GiB, before it uses up mcdc's memory.
+cat > flood.sh <<'END'
+#!/bin/sh
+[ "$*" = "run r0 tt" ] || exit 0
+yes 'link down, retrying' | head -c 1100M && touch flood.finished
+END
+chmod +x flood.sh
+
+code=0
+"$PROGRAM" plan.json --driver ./flood.sh > out 2> err || code=$?
+[ ! -e flood.finished ] || { echo "all of the driver's output was read"; exit 1; }
+expect_line "tt on r0: couldn't run: it printed more than 1 GiB"
+expect_line "tt on r1: the trace can't be read"
+[ "$code" = 1 ]
