@@ -34,6 +34,9 @@ claim never uses programs except [exec.run, exec.check_exists]
 // Rule 5: if a driver is killed or stopped, its job doesn't end while what it started is running.
 claim before exec.run(_, start, _, _, _, _) { start.group is :tree_until_exit | :tree(_) }
 
+// Running out of memory would lose the whole report, so only so much of a driver's output is kept.
+claim before exec.run(_, _, _, max_output_bytes, _, _) { max_output_bytes <= 1 << 30 }
+
 fn give_up(exit: Exit, message: Str) -> u8 {
   io.report(exit.code, "mcdc: {system.unquoted_line(message)}")
 }
