@@ -47,6 +47,7 @@
   whose own `test` or `build` names another, it's that one's failure. In well-formed JSON that has a
   verdict of its own, no other counts. And if the plan has a condition named `passed`, that's what
   it means among an evaluation's values.
+- A driver that prints more than 1 GiB is stopped, as if it had timed out.
 - Any other error, timeout or unreadable trace is a fault of the rig, which isn't given that test
   again and is reconfigured before its next one.
 - A rig that fails to load a setup, or reports another build in it, isn't given that setup again.

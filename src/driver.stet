@@ -26,12 +26,15 @@ const stop = exec.StopOptions { grace: stop_grace, read_after: 1s }
 // itself may have meant to leave something running, such as a simulator.
 const start = exec.Start { error: :inherit, group: :tree_until_exit }
 
+// A driver that's stuck printing is stopped here. That's room for some ten million evaluations.
+const max_trace_bytes = 1 << 30
+
 pub fn Driver.check_exists(self) { exec.check_exists("{@program} configure") }
 
 pub fn Driver.configure(self, rig: Str, setup: Str) {
   command: Command = "{@program} configure {any_argument(rig)} {any_argument(setup)}"
   options = exec.Start { ..start, output: :discard }
-  ended = exec.run(command, options, timeout: @timeout, stop: stop) catch e {
+  ended = exec.run(command, options, @timeout, max_trace_bytes, stop: stop) catch e {
     fail Fault { message: "couldn't configure {setup}: {e.reason}" }
   }
 
@@ -63,8 +66,14 @@ pub fn Driver.run(self, plan: Plan, rig: RigId, test: TestId) -> TestResult {
 
   command: Command =
     "{@program} run {any_argument(plan.rigs[rig].name)} {any_argument(plan.tests[test].name)}"
-  ended = exec.run(command, start, timeout: @timeout, stop: stop) catch e {
-    fault = Fault { message: "couldn't run: {e.reason}" }
+  ended = exec.run(command, start, @timeout, max_trace_bytes, stop: stop) catch e {
+    reason: Text = if e.result.status is :too_large {
+      "it printed more than 1 GiB"
+    } else {
+      "{e.reason}"
+    }
+
+    fault = Fault { message: "couldn't run: {reason}" }
     return TestResult {
       trace: failed_trace(e.result, plan, test) else fail fault,
       was_cut_short: true,
