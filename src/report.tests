@@ -1,4 +1,5 @@
-import ./samples { begin_test, run_test, small_plan }
+import ./samples { begin_test, run_test, small_plan, trace_text }
+import ./trace
 
 test "a report has the pairs, what each other condition lacks, and every test's fate" {
   tests: [Str] = [
@@ -43,4 +44,15 @@ test "a report has the pairs, what each other condition lacks, and every test's 
       T5 on r0: it broke
 
     """
+}
+
+test "a rig's words can't move the cursor, break a line or reverse the text of a report" {
+  var campaign = Campaign.new(small_plan("a", ["r0 air"], ["T0 air T"]))
+  begin_test(edit campaign, 0, 0)
+  text =
+    trace_text("T0", "T=T").replace(each(`"B7"`, `"warn"`, `"a"`), `"x\u009b\u202e\u2028\u007f"`)
+  campaign.finish_run(0, trace.parse(text, campaign.plan, 0))
+  report = render(campaign)
+  expect report.contains(`"x`)
+    and report.char_list().all(c => c == '\n' or not c.is_unsafe_to_print())
 }
