@@ -1,4 +1,5 @@
 // Writes the evidence pairs, the conditions that lack one, and what became of each test.
+import printf
 import ./campaign { Campaign, Warning }
 import ./evidence { Run, Sighting, spelled, was_observed }
 import ./plan { Condition, Plan, TestId, could_show }
@@ -209,5 +210,6 @@ fn verdict(plan: Plan, run: Run) -> Text {
 }
 
 fn warning_line(plan: Plan, warning: Warning) -> Text {
-  "{plan.tests[warning.test].name} on {plan.rigs[warning.rig].name}: {warning.message}"
+  message = printf.replace_control_chars(warning.message)  // It may quote a trace.
+  "{plan.tests[warning.test].name} on {plan.rigs[warning.rig].name}: {message}"
 }
