@@ -160,3 +160,25 @@ code=0
 expect_line "tt on r0: couldn't run: it printed more than 1 GiB"
 expect_line "tt on r1: the trace can't be read"
 [ "$code" = 1 ]
+
+# A harness may call its test failed just because it was stopped, so the report says that it was.
+cat > aborted.sh <<'END'
+#!/bin/sh
+[ "$*" = "run r0 tt" ] || exit 0
+abort() { echo '{"test":"tt","build":"B","passed":false,"evaluations":[]}'; exit 1; }
+trap abort TERM
+sleep 60 &
+touch aborted.started
+wait
+END
+chmod +x aborted.sh
+
+"$PROGRAM" plan.json --driver ./aborted.sh > out 2> err &
+pid=$!
+timeout 30 sh -c 'until [ -e aborted.started ]; do sleep 0.05; done'
+kill -TERM "$pid"
+code=0
+wait "$pid" || code=$?
+expect_line 'tt: FAILED on r0'
+expect_line 'tt on r0: not evidence: the driver was cut short: '
+[ "$code" = 143 ]
