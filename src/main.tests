@@ -257,6 +257,13 @@ test "however drivers end, each verdict is final and the report agrees with the 
       expect ended.stdout.contains("{run.test}: FAILED on {run.rig}") == run.has_failed()
       expect ended.stdout.contains("{run.test}: passed on {run.rig}") == run.has_passed()
       expect run.has_passed() or not ended.stdout.contains("({citation})")
+
+      // Whatever went wrong with a run is in the report. A failed test's error code is no news.
+      warnings = ended.stdout.lines().filter(line => line.starts_with("  {citation}: "))
+      has_hung = run.manner.ending is :hangs
+      expect warnings.is_empty()
+        == (run.has_passed() or run.manner.output is :failure and not has_hung)
+      expect warnings.any(line => line.ends_with("it timed out")) == has_hung
     }
 
     // air1 is half of both pairs, and each of them has two candidates for its other half.
