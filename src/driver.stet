@@ -74,20 +74,25 @@ pub fn Driver.run(self, plan: Plan, rig: RigId, test: TestId) -> TestResult {
     }
 
     fault = Fault { message: "couldn't run: {reason}" }
-    return TestResult {
-      trace: failed_trace(e.result, plan, test) else fail fault,
-      was_cut_short: true,
-    }
+    return cut_short(failed_trace(e.result, plan, test) else fail fault, reason)
   }
 
   output = ended.output_if_ok() else {
-    fault = Fault { message: "couldn't run: it ended with code {ended.code()}" }
+    reason = "it ended with code {ended.code()}"
+    fault = Fault { message: "couldn't run: {reason}" }
     observed = failed_trace(ended, plan, test) else fail fault
-    return TestResult { trace: observed, was_cut_short: ended.status is not :exited(_) }
+    if ended.status is not :exited(_) { return cut_short(observed, reason) }
+    return TestResult { trace: observed, was_cut_short: false }
   }
 
   observed = trace.parse(output, plan, test) catch e { fail Fault { message: e.message } }
   TestResult { trace: observed, was_cut_short: false }
+}
+
+// The test may have failed only because it was stopped, so the report has to say that it was.
+fn cut_short(take failure: Trace, reason: Str) -> TestResult {
+  failure.warnings.push("the driver was cut short: {reason}")
+  TestResult { trace: failure, was_cut_short: true }
 }
 
 // A harness may exit with an error, or hang, after it has said that its test failed. If that were
