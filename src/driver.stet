@@ -48,17 +48,29 @@ pub fn Driver.run(self, plan: Plan, rig: RigId, test: TestId) -> TestResult {
 
   // Rule 5: however the driver ends, a failure that it printed isn't taken for a fault of the rig.
   claim every exec.run(_, _, _, _, _, _) returned ended {
-    if failed_trace(ended, plan, test) is not none { succeeds and not result.trace.passed }
+    if failed_trace(ended, plan, test) is some(printed) {
+      succeeds and not result.trace.passed and result.trace.build == printed.build
+    }
   }
 
   claim every exec.run(_, _, _, _, _, _) failed e {
-    if failed_trace(e.result, plan, test) is not none { succeeds and not result.trace.passed }
+    if failed_trace(e.result, plan, test) is some(printed) {
+      succeeds and not result.trace.passed and result.trace.build == printed.build
+    }
   }
 
   // Rule 2: a pass is just what the driver printed, and only if it then exited with 0.
   claim if succeeds and result.trace.passed {
     any exec.run(_, _, _, _, _, _) returned ended {
       ended.status == :exited(0) and trace.parse(ended.unchecked_output, plan, test) == result.trace
+    }
+  }
+
+  // Rule 3: and such a pass is never refused.
+  claim every exec.run(_, _, _, _, _, _) returned ended {
+    if ended.status == :exited(0)
+        and trace.parse(ended.unchecked_output, plan, test) returns printed {
+      succeeds and result.trace == printed
     }
   }
 

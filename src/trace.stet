@@ -41,6 +41,12 @@ pub fn parse(source: [u8], plan: Plan, test: TestId) -> Trace {
   // Rule 5: a failure isn't lost with the rest of its trace, which would get the test run again.
   claim if fails { verdict.failed_build(source, expected(plan, test)) is none }
 
+  // Nor is it put down to another build, and none is made up.
+  claim if succeeds and not result.passed {
+    (decode(source) returns written and is_as_written(result, written, plan, test))
+      or verdict.failed_build(source, expected(plan, test)) == result.build
+  }
+
   claim if succeeds { result.fits(plan) }
 
   // Rule 2: nothing is salvaged from a damaged trace but a failure.
