@@ -87,6 +87,12 @@ pub type Campaign {
   claim every method { identical(@plan, old @plan) }
   // Rules 3 and 5: only the end of a run changes the runs, so no verdict is ever forgotten.
   claim every method except [finish_run] { identical(@evidence, old @evidence) }
+  // Rule 5: a rig is only taken to be in a setup once it has been configured.
+  claim every method except [finish_configuring] {
+    every rig, state in @rigs { state.setup is none or state.setup == (old @rigs)[rig].setup }
+  }
+  // Rule 6: a rig gives up only when a job goes wrong, so no test is stranded without cause.
+  claim every method except [finish_run, fail_job] { give_up_the_same(@rigs, old @rigs) }
   // Rule 6: a campaign can't go on forever.
   claim every method except [forget_setup] { steps_left(self) < steps_left(old self) }
 
@@ -98,11 +104,23 @@ spec fn is_able(plan: Plan, rig: Int, state: RigState, test: Int) -> Bool {
     and not state.failed_tests.has(test)
 }
 
+spec fn give_up_the_same(rigs: [RigState], others: [RigState]) -> Bool {
+  rigs.size == others.size and every rig, state in rigs {
+    identical(state.failed_setups, others[rig].failed_setups)
+      and identical(state.failed_tests, others[rig].failed_tests)
+  }
+}
+
 spec fn is_redundant(test: Test, evidence: Evidence) -> Bool {
   every condition in test.shows { evidence.pairs.has(condition) }
 }
 
 pub fn Campaign.new(take plan: Plan) -> Campaign {
+  claim identical(result.plan, old plan) and result.evidence.runs.is_empty()
+  claim every state in result.rigs {
+    state.setup is none and state.failed_setups.is_empty() and state.failed_tests.is_empty()
+  }
+
   evidence = Evidence.new(plan.build)
   var statuses = List.filled(plan.tests.size, Status.waiting)
   drop_redundant(edit statuses, plan.tests, evidence)
@@ -192,6 +210,14 @@ pub fn Campaign.start(edit self, rig: RigId, test: TestId) {
 fn count_overflowed() -> never { panic("no campaign has 2^63 reconfigurations") }
 
 pub fn Campaign.finish_configuring(edit self, rig: RigId) {
+  claim every other, state in old @rigs {
+    if other != rig {
+      @rigs[other].setup == state.setup
+    } else {
+      state.activity is :configuring(test) and @rigs[rig].setup == @plan.tests[test].setup
+    }
+  }
+
   :configuring(test) = @rigs[rig].activity else panic("the rig is being configured")
   @rigs[rig].setup = @plan.tests[test].setup
   @rigs[rig].activity = :idle
@@ -214,6 +240,8 @@ pub fn Campaign.finish_run(edit self, rig: RigId, trace: Trace) {
   claim if trace.build == @plan.build and old @rigs[rig].activity is :running(test) {
     @evidence.runs == old @evidence.runs + [trace.as_run(rig, test)]
   }
+
+  claim if trace.build == @plan.build { give_up_the_same(@rigs, old @rigs) }
 
   :running(test) = @rigs[rig].activity else panic("the rig is running a test")
   if trace.build != @plan.build {
@@ -257,6 +285,7 @@ pub fn Campaign.forget_setup(edit self, rig: RigId) {
 // Records that a rig couldn't do its job. The test then waits for another rig.
 pub fn Campaign.fail_job(edit self, rig: RigId, message: Str) {
   claim work_left(self) < work_left(old self)
+  claim @rigs[rig].setup is none
 
   test = match @rigs[rig].activity {
     :idle => panic("the rig has a job")

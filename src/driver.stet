@@ -32,6 +32,8 @@ const max_trace_bytes = 1 << 30
 pub fn Driver.check_exists(self) { exec.check_exists("{@program} configure") }
 
 pub fn Driver.configure(self, rig: Str, setup: Str) {
+  claim succeeds == any exec.run(_, _, _, _, _, _) returned ended { ended.status == :exited(0) }
+
   command: Command = "{@program} configure {any_argument(rig)} {any_argument(setup)}"
   options = exec.Start { ..start, output: :discard }
   ended = exec.run(command, options, @timeout, max_trace_bytes, stop: stop) catch e {

@@ -64,6 +64,11 @@ fn Dispatcher.end_job(edit self, rig: RigId, ending: JobResult) {
     @campaign.evidence.runs == old @campaign.evidence.runs
   }
 
+  // Rule 5: a rig that may have been left in any state has to be configured again.
+  claim if ending is :fault(_) | :traced(TestResult { was_cut_short: true, .. }) {
+    @campaign.rigs[rig].setup is none
+  }
+
   match ending {
     :configured => @campaign.finish_configuring(rig)
     :traced(ended) => {

@@ -25,6 +25,9 @@ pub fn assign_jobs(edit campaign: Campaign, prospects: Prospects) {
   claim terminates
   claim identical(campaign.plan, old campaign.plan)
   claim identical(campaign.evidence, old campaign.evidence)
+  claim every rig, state in old campaign.rigs {
+    if state.setup is none { campaign.rigs[rig].setup is none }
+  }
 
   // Each job changes what the other rigs should do, so they're chosen one at a time.
   while next_move(campaign, prospects) is some(move) {
