@@ -158,3 +158,8 @@ test "a failure is believed wherever it's cut off, if it or a wrapper gave the v
     expect failed_build(whole[..size] + `],"passed":false}`) == "B7"
   }
 }
+
+test "a failure isn't hidden if damage makes a rig's field look like the trace's own" {
+  trace = read_trace(`{"passed":false,"rig":"test":"ram","build":"9"},"test":"T1","build":"B7"}`)
+  expect not trace.passed and trace.build == "B7"
+}
