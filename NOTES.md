@@ -44,9 +44,9 @@
   report shows it, but the exit code depends only on the conditions.
 - Output that isn't a readable trace is still a failure of its test, on the plan's build, if it has
   `"passed": false` anywhere. There are three exceptions. If that's a field of an outermost object
-  whose own `test` or `build` names another, it's that one's failure. In well-formed JSON that has a
-  verdict of its own, no other counts. And if the plan has a condition named `passed`, that's what
-  it means among an evaluation's values.
+  whose own `test` or `build` names another, it's that one's failure, unless the output names the
+  expected one too. In well-formed JSON that has a verdict of its own, only its own fields count.
+  And if the plan has a condition named `passed`, that's what it means among an evaluation's values.
 - A driver that prints more than 1 GiB is stopped, as if it had timed out.
 - Any other error, timeout or unreadable trace is a fault of the rig, which isn't given that test
   again and is reconfigured before its next one.

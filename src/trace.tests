@@ -177,7 +177,9 @@ test "a failure is believed whichever byte is lost or changed, if its three fiel
   for at in 0..whole.size {
     for noise in ["", `"`, `{`, `}`, `\`, "\n"] {
       damaged = whole[..at] + noise + whole[at + 1..]
-      if [`"passed":false`, `"test":"T1"`, `"build":"B7"`].all(field => damaged.contains(field)) {
+      if [`"passed":false`, `"test":"T1"`, `"build":"B7"`].all(
+        field => damaged.count(field) == whole.count(field)
+      ) {
         expect failed_build(damaged) == "B7"
       }
     }

@@ -18,30 +18,53 @@ data Field { name: Text, value: [u8], place: Place, object: Size }
 type Place = own | among_values | elsewhere
 
 // What one outermost object's own fields say.
-data Statement { object: Size, test: Text? = none, build: Text? = none, has_failed: Bool = false }
+data Statement {
+  object: Size,
+  has_failed: Bool = false,
+  is_of_other_test: Bool = false,
+  other_build: Text? = none,
+}
 
 // Returns the build on which the output says that the test failed. A `"passed": false` is taken to
 // be about the expected test and build, unless it's an outermost object's own and that names
 // others.
 pub fn failed_build(output: [u8], expected: Expected) -> Text? {
+  if not output.contains("false") { return none }
   verdict = plain_verdict(output)
   if verdict == true { return none }
+
+  // Damage can make a rig's names look like the trace's own, so the expected ones prevail.
+  var names_test = false, names_build = false
+  each_field(output, field => if verdict is none or field.place is :own {
+    if field.name == "test" and field.text() == expected.test { names_test = true }
+    if field.name == "build" and field.text() == expected.build { names_build = true }
+  })
 
   var found: Text? = none, statement = Statement { object: 0 }
   each_field(output, field => {
     if field.object != statement.object {
-      found = preferring(expected.build, found, statement.failed_build(expected))
+      statement.conclude(edit found, expected.build)
       statement = Statement { object: field.object }
     }
 
     match field.place {
-      :own => statement.add(field, expected)
+      :own if field.name == "test" and not names_test =>
+        statement.is_of_other_test = field.whole_text() is not none
+      :own if field.name == "build" and not names_build =>
+        statement.other_build = field.whole_text()
+      :own => if field.is_failure() { statement.has_failed = true }
       :among_values if expected.is_passed_a_condition => {}
       else => if field.is_failure() and verdict is none { found = expected.build }
     }
   })
 
-  preferring(expected.build, found, statement.failed_build(expected))
+  statement.conclude(edit found, expected.build)
+  found
+}
+
+// A failure on the expected build is never replaced by one on another.
+fn Statement.conclude(self, edit found: Text?, build: Str) {
+  if @has_failed and not @is_of_other_test and found != build { found = @other_build else build }
 }
 
 // In well-formed JSON, the verdict can be told from a `passed` that's inside one of the rig's
@@ -52,32 +75,22 @@ fn plain_verdict(output: [u8]) -> Bool? {
 
 fn Field.is_failure(self) -> Bool { @name == "passed" and @value.starts_with("false") }
 
-// Returns the field's value if it's a string, unless that's cut short or runs into other output.
-fn Field.text(self) -> Text? {
+// Returns the field's value if it's a string, unless that's cut short or malformed.
+fn Field.text(self) -> Text? { json.unquote(try (try @quoted()).utf8()) }
+
+// The same, unless the string was only closed by other output that ran into it.
+fn Field.whole_text(self) -> Text? {
+  rest = try @value.strip_prefix(try @quoted())
+  if rest.trim_start().first() is none | some(',' | '}') { @text() } else { none }
+}
+
+fn Field.quoted(self) -> [u8]? {
   var end = 1
   while end < @value.size and @value[end] != '"' {
     end += if @value[end] == '\\' { 2 } else { 1 }
   }
 
-  quoted = try @value.slice(0, end + 1)
-  if @value[quoted.size..].trim_start().first() is not none | some(',' | '}') { return none }
-  json.unquote(try quoted.utf8())
-}
-
-fn Statement.add(edit self, field: Field, expected: Expected) {
-  if field.is_failure() { @has_failed = true }
-  if field.name == "test" { @test = preferring(expected.test, @test, field.text()) }
-  if field.name == "build" { @build = preferring(expected.build, @build, field.text()) }
-}
-
-fn Statement.failed_build(self, expected: Expected) -> Text? {
-  is_of_this_test = @test is none or @test == expected.test
-  if @has_failed and is_of_this_test { @build else expected.build } else { none }
-}
-
-// Returns the expected name if either is that, and otherwise the last one that was given.
-fn preferring(expected: Str, earlier: Text?, later: Text?) -> Text? {
-  if earlier == expected { earlier } else { later else earlier }
+  @value.slice(0, end + 1)
 }
 
 fn each_field(output: [u8], visit: fn(Field)) {
