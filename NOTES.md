@@ -13,11 +13,20 @@
 - **What if an observed outcome contradicts the expression?** Then the program or the plan is wrong,
   so that evaluation isn't evidence, and the report says so.
 - **Has a test "failed" if it says so on another build?** No. That says nothing about the build under
-  test, so the test waits for another rig, and the report warns of the wrong build.
+  test, so the test waits for another rig, and the report warns of the wrong build. That goes for a
+  build of `""` or `"unknown"` too, so a driver that can't tell should leave the field out.
+- **Has a test "failed" if it says so because mcdc stopped it?** Yes, since mcdc can't tell why it
+  failed. The report warns that its driver was cut short.
 - **What if damaged output may or may not be a failure?** One example is a trace with two verdicts.
   It counts as a failure, since a second run could hide a real one. The report has a warning too.
 - **Should a job have a time limit by default?** The spec gives none, so without `--timeout` a driver
   that hangs holds up the campaign until it's interrupted.
+- **Should `^` bind as it does in C?** It's looser than `&&` here, as `xor` is, and tighter there. So
+  C's `a && b ^ c` needs parentheses, or mcdc works from another decision than the program has. The
+  alternatives are to follow C, or to refuse that mixture.
+- **May a driver leave a process running?** Yes, if it exits by itself, even with an error. It's then
+  up to the driver that the process leaves the rig alone. Killing those would make rule 5 stricter,
+  but would also end a simulator that `configure` starts.
 
 ## Rules that must always hold
 1. The two runs of an evidence pair differ in exactly that one condition, and in the outcome.
@@ -31,7 +40,8 @@
 
 ## Other rules
 - A name that's written twice in an expression is one condition. Its name has letters, digits, `_`
-  and `.`, and isn't a number, `true` or `false`. Parentheses nest almost 500 deep.
+  and `.`, doesn't begin with a digit, and isn't `true` or `false`. Parentheses nest almost 500
+  deep.
 - A plan with an unknown field, a repeated name, an incomplete prediction or a setup that no rig has
   is refused before any rig is touched.
 - Every rig starts in an unknown setup, so it's configured before its first test.
@@ -57,4 +67,8 @@
   terminal, so it can't ask for a password.
 - A driver that's stopped gets SIGTERM with its process group, and all that it started is killed
   within 10 seconds. If a driver is killed, so is all that it started.
+- A pass is a fault of the rig if something that the driver left running still holds its output
+  open a second after it exits.
+- While nobody reads mcdc's standard error, as under a paused pager, the campaign can pause too, and
+  so can its timeouts.
 - Nothing is saved between invocations, so a second one starts the campaign afresh.
