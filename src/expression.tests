@@ -48,3 +48,24 @@ test "a condition decides when flipping it alone changes the outcome" {
   expect warning.deciding_conditions([false, false, false]) == []
   expect parse("a or a and b").deciding_conditions([true, true]) == [0]
 }
+
+test "a `^` beside an `and` is refused, at whichever of them comes second" {
+  (text, column) = each(
+    ("armed && left ^ right", 15),
+    ("a ^ b and c", 7),
+    ("a || !(b ^ (c) and a)", 16),
+    ("a && b xor c ^ d", 14),
+    ("a ^ (b || c) && d", 14),
+  )
+
+  expect parse(text) fails scan.ParseError { .. }
+  _ = parse(text) catch e {
+    expect e.column == column and e.message.contains("parentheses")
+  }
+}
+
+test "parentheses or an `or` keep a `^` and an `and` apart" {
+  expect parse("armed && (left ^ right)") == parse("armed and (left xor right)")
+  expect parse("(a && b) ^ c") == parse("a and b xor c")
+  expect parse("a && b || b ^ c or a and b xor c") == parse("a and b or b xor c or a and b xor c")
+}

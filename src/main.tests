@@ -1,6 +1,6 @@
 // These tests run the real main on a simulated machine, against a fake driver and its rigs.
 import tasks
-import server/scenarios { CommandResult, run_command, start_command, wait }
+import server/scenarios { CommandResult, run_command, start_command, wait, write_file }
 import ./samples { plan_text, trace_text }
 
 shared port Rigs = FakeRigs { set_trace, set_build, hang, is_hung, begin, end, reply, jobs }
@@ -154,6 +154,29 @@ test "no rig is touched if the command line or the plan is wrong" with scenarios
     expect run_command("plan.json").exit_code == 2
     expect run_command("{command} --timeout 0s").exit_code == 2
     expect Rigs.jobs().is_empty()
+  })
+}
+
+test "no rig is touched if C would read a decision differently" with scenarios {
+  with_lab(["r0 air sea ice"], () => {
+    write_file("plan.json", plan_text("a && b ^ c", ["r0 air"], ["air1 air TFT"]))
+    ended = run_command(command)
+    expect ended.exit_code == 2 and ended.stdout.is_empty() and Rigs.jobs().is_empty()
+    expect ended.stderr.contains("decision warn: ") and ended.stderr.contains("parentheses")
+  })
+}
+
+test "a decision from C is shown by the tests that show it in C" with scenarios {
+  with_lab(["r0 air sea ice"], () => {
+    tests: [Str] = ["air1 air TFT", "air2 air FFT", "air3 air TTT", "air4 air TFF"]
+    write_file("plan.json", plan_text("a && (b ^ c)", ["r0 air"], tests))
+    for at, observed in ["TFT=T", "FFT=F", "TTT=F", "TFF=F"] {
+      Rigs.set_trace("air{at + 1}", observed, true)
+    }
+
+    ended = run_command(command)
+    expect ended.exit_code == 0 and ended.stdout.starts_with("Build B7: 3 of 3 conditions shown")
+    expect ended.stdout.contains("a=F b=F c=T -> F  (air2 on r0)")
   })
 }
 
