@@ -21,9 +21,6 @@
   It counts as a failure, since a second run could hide a real one. The report has a warning too.
 - **Should a job have a time limit by default?** The spec gives none, so without `--timeout` a driver
   that hangs holds up the campaign until it's interrupted.
-- **Should `^` bind as it does in C?** It's looser than `&&` here, as `xor` is, and tighter there. So
-  C's `a && b ^ c` needs parentheses, or mcdc works from another decision than the program has. The
-  alternatives are to follow C, or to refuse that mixture.
 - **May a driver leave a process running?** Yes, if it exits by itself, even with an error. It's then
   up to the driver that the process leaves the rig alone. Killing those would make rule 5 stricter,
   but would also end a simulator that `configure` starts.
@@ -37,6 +34,7 @@
    at once, or runs again after it has passed or failed.
 6. Unless it's interrupted, the command doesn't stop while a test that a rig could run is waiting,
    and it doesn't go on forever.
+7. An expression that's written with C's operators is either read as C reads it, or refused.
 
 ## Other rules
 - A name that's written twice in an expression is one condition. Its name has letters, digits, `_`

@@ -17,6 +17,9 @@ table Operator | word: Str | symbol: Str {
   both         | "and"     | "&&"
 }
 
+// The operators that have been read since the last `or`, within one pair of parentheses.
+data Piece { has_caret: Bool = false, has_and: Bool = false }
+
 const name_characters = ascii_set_where(c => c is 'a'..='z' | 'A'..='Z' | '0'..='9' | '_' | '.')
 
 // Whether the term only mentions the first `count` conditions.
@@ -46,8 +49,8 @@ spec fn is_numbered(conditions: Map<Text, Size>) -> Bool {
 }
 
 pub fn parse(text: Str) -> Expression {
-  var input = scan.new(text), conditions = Map<Text, Size>()
-  root = parse_chain(edit input, edit conditions, 0) catch TooDeep(_) {
+  var input = scan.new(text), conditions = Map<Text, Size>(), piece = Piece {}
+  root = parse_chain(edit input, edit conditions, edit piece, 0) catch TooDeep(_) {
     fail input.error("the expression is nested too deeply")
   }
 
@@ -56,19 +59,24 @@ pub fn parse(text: Str) -> Expression {
 }
 
 // Parses terms that are joined by the operator at this level of precedence, or by tighter ones.
-fn parse_chain(edit input: scan.Scanner, edit conditions: Map<Text, Size>, level: Size) -> Term {
+fn parse_chain(
+  edit input: scan.Scanner,
+  edit conditions: Map<Text, Size>,
+  edit piece: Piece,
+  level: Size,
+) -> Term {
   max_depth 1999  // This keeps the stack from overflowing. Each parenthesis takes four levels.
   proved require is_numbered(conditions)
   claim is_numbered(conditions) and conditions.size >= old conditions.size
   claim if succeeds { is_within(result, conditions.size) }
 
   operator = Operator.all.get(level) else return parse_operand(edit input, edit conditions)
-  var terms: List<Term> = [parse_chain(edit input, edit conditions, level + 1)]
-  while input.eat_keyword(operator.word, name_characters) or input.eat_token(operator.symbol) {
+  var terms: List<Term> = [parse_chain(edit input, edit conditions, edit piece, level + 1)]
+  while eat_operator(edit input, edit piece, operator) {
     invariant every term in terms { is_within(term, conditions.size) }
 
     spec count = conditions.size
-    next = parse_chain(edit input, edit conditions, level + 1)
+    next = parse_chain(edit input, edit conditions, edit piece, level + 1)
     prove every term in terms { is_within(term, conditions.size) } by {
       stays_within(term, count, conditions.size)
     }
@@ -77,6 +85,27 @@ fn parse_chain(edit input: scan.Scanner, edit conditions: Map<Text, Size>, level
   }
 
   if terms.size == 1 { terms.remove(0) } else { :joined(operator, terms) }
+}
+
+// Consumes the operator if it comes next, and returns whether it did.
+fn eat_operator(edit input: scan.Scanner, edit piece: Piece, operator: Operator) -> Bool {
+  _ = input.skip_to_token()
+  start = input.offset()
+  is_symbol = input.eat_token(operator.symbol)
+  if not is_symbol and not input.eat_keyword(operator.word, name_characters) { return false }
+
+  match operator {
+    :either => piece = Piece {}
+    :odd => if is_symbol { piece.has_caret = true }
+    :both => piece.has_and = true
+  }
+
+  // In C, `^` is the tighter of the two, so a pasted decision would be taken for another.
+  if piece.has_caret and piece.has_and {
+    fail input.error_at(start, "add parentheses where `^` is mixed with `&&` or `and`")
+  }
+
+  true
 }
 
 fn parse_operand(edit input: scan.Scanner, edit conditions: Map<Text, Size>) -> Term {
@@ -90,7 +119,8 @@ fn parse_operand(edit input: scan.Scanner, edit conditions: Map<Text, Size>) -> 
   }
 
   term = if input.eat_token("(") {
-    inner = parse_chain(edit input, edit conditions, 0)
+    var piece = Piece {}
+    inner = parse_chain(edit input, edit conditions, edit piece, 0)
     input.expect_token(")")
     inner
   } else {
