@@ -3,12 +3,23 @@ import tasks
 import server/scenarios { CommandResult, run_command, start_command, wait, write_file }
 import ./samples { plan_text, trace_text }
 
-shared port Rigs = FakeRigs { set_trace, set_build, hang, is_hung, begin, end, reply, jobs }
+shared port Rigs = FakeRigs {
+  set_trace,
+  set_build,
+  set_reply,
+  hang,
+  is_hung,
+  begin,
+  end,
+  reply,
+  jobs,
+}
 
 // The setup of a test is the start of its name, as in air1.
 type FakeRigs {
   traces: Map<Text, Text> = Map(),
   builds: Map<Text, Text> = Map(),
+  replies: Map<Text, Text> = Map(),
   hung: Set<Text> = Set(),
   setups: Map<Text, Text> = Map(),
   busy: Map<Text, Text> = Map(),
@@ -20,6 +31,9 @@ fn FakeRigs.set_trace(edit self, test: Str, observed: Str, passed: Bool) {
 }
 
 fn FakeRigs.set_build(edit self, rig: Str, build: Str) { @builds[rig] = build }
+
+// The rig prints this for the test, in place of its trace.
+fn FakeRigs.set_reply(edit self, rig: Str, test: Str, text: Str) { @replies["{rig} {test}"] = text }
 
 fn FakeRigs.hang(edit self, job: Str) { @hung.add(job) }
 
@@ -47,6 +61,7 @@ fn FakeRigs.begin(edit self, verb: Str, rig: Str, subject: Str) -> Duration {
 fn FakeRigs.end(edit self, rig: Str) { @busy.swap_remove(rig) }
 
 fn FakeRigs.reply(self, rig: Str, test: Str) -> Text {
+  if @replies.get("{rig} {test}") is some(text) { return text }
   @traces[test].replace("B7", @builds.get(rig) else "B7")
 }
 
@@ -211,6 +226,60 @@ test "a test that fails and then hangs isn't tried again, and its rig is reset" 
     expect Rigs.jobs().count(job => job.ends_with("air1")) == 1
     expect Rigs.jobs().filter(job => job.contains("r0"))
       == ["configure r0 air", "run r0 air1", "configure r0 air", "run r0 air2"]
+  })
+}
+
+const two_tests: [Str] = ["air1 air T", "air2 air F"]
+
+test "a failure with a blank build is final, and its rig keeps the setup" with scenarios {
+  with_lab(["r0 air sea ice"], () => {
+    rigs: [Str] = ["r0 air", "r1 air"]
+    write_file("plan.json", plan_text("a", rigs[..each(1, 2)], two_tests))
+    Rigs.set_reply("r0", "air1", trace_text("air1", "", passed: false, build: each("", "  ")))
+    Rigs.set_trace("air2", "F=F", true)
+    ended = run_command(command)
+    expect ended.exit_code == 1
+    expect ended.stdout == """
+      Build B7: 0 of 1 condition shown
+
+      Conditions lacking a pair
+        warn: a
+          a=F -> F  (air2 on r0)
+          another test has to observe a=T -> T
+
+      Tests
+        air1: FAILED on r0
+        air2: passed on r0
+
+      Warnings
+        air1 on r0: not evidence: the trace names no build
+
+      """
+    expect Rigs.jobs() == ["configure r0 air", "run r0 air1", "run r0 air2"]
+  })
+}
+
+test "a pass with a blank build is on the wrong build" with scenarios {
+  with_lab(["r0 air sea ice"], () => {
+    write_file("plan.json", plan_text("a", ["r0 air"], two_tests))
+    Rigs.set_reply("r0", "air1", trace_text("air1", "T=T", build: ""))
+    ended = run_command(command)
+    expect ended.exit_code == 1
+    expect ended.stdout == """
+      Build B7: 0 of 1 condition shown
+
+      Conditions lacking a pair
+        warn: a
+          no passing test observed values at which it decides the outcome
+
+      Tests
+        air1: has no result, as no rig could run it
+        air2: has no result, as no rig could run it
+
+      Warnings
+        air1 on r0: it ran on the wrong build, ""
+
+      """
   })
 }
 

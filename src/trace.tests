@@ -185,3 +185,28 @@ test "a failure is believed whichever byte is lost or changed, if its three fiel
     }
   }
 }
+
+test "a readable failure with a blank build is final, and has just one warning" {
+  text = trace_text("T1", each("", "TT=T FT=T"), passed: false, build: each("", "  ", `\u0020`))
+  expect read_trace(text)
+    == Trace { build: "B7", passed: false, evaluations: [], warnings: ["the trace names no build"] }
+}
+
+test "a damaged failure with a blank build is final" {
+  output = each(
+    `{"test":"T1","build":"","passed":false}`,
+    `{"test":"T1","build":" ","passed":false,"evalua`,
+    `crash! {"test":"T1","build":"","passed":false,"evaluations":[]}`,
+    `{"build":"B6","passed":false} {"build":"","passed":false} {"build":"B6","passed":false}`,
+  )
+
+  trace = read_trace(output)
+  expect not trace.passed and trace.build == "B7"
+  expect trace.warnings.size == 1 and trace.warnings[0].starts_with("the trace can't be read: ")
+}
+
+test "a blank build doesn't make a pass, or another test's failure, this one's on this build" {
+  blank = each("", "  ")
+  expect read_trace(trace_text("T1", "TT=T", build: blank)).build == blank
+  expect read_trace(trace_text("T2", "", passed: false, build: blank)) fails InvalidTrace { .. }
+}
