@@ -285,7 +285,19 @@ test "a pass with a blank build is on the wrong build" with scenarios {
 
 // What a driver prints for one run, and how it then ends.
 data Manner { output: Output, ending: Ending }
-type Output = pass | cut_pass | old_pass | silence | failure | cut_failure | noisy_failure
+
+type Output =
+  | pass
+  | cut_pass
+  | old_pass
+  | blank_pass
+  | silence
+  | failure
+  | cut_failure
+  | noisy_failure
+  | blank_failure
+  | cut_blank_failure
+
 type Ending = exits | errs | hangs
 type Manners = List<Manner> where it.size <= 8
 
@@ -308,7 +320,9 @@ fn Logbook.log(edit self, rig: Str, test: Str) -> Manner {
 
 fn LoggedRun.has_passed(self) -> Bool { @manner == Manner { output: :pass, ending: :exits } }
 
-fn LoggedRun.has_failed(self) -> Bool { @manner.output is :failure | :cut_failure | :noisy_failure }
+fn LoggedRun.has_failed(self) -> Bool {
+  @manner.output is :failure | :cut_failure | :noisy_failure | :blank_failure | :cut_blank_failure
+}
 
 fn unreliable_driver(_name: Str) -> u8 {
   [verb, rig, subject] = Env.args() else panic("a driver gets three arguments")
@@ -323,10 +337,13 @@ fn unreliable_driver(_name: Str) -> u8 {
     :pass => pass
     :cut_pass => pass[..pass.size - 9]
     :old_pass => pass.replace("B7", "B6")
+    :blank_pass => pass.replace("B7", "")
     :silence => ""
     :failure => failure
     :cut_failure => failure[..failure.size - 9]
     :noisy_failure => "booting\n{failure}\ncore dumped"
+    :blank_failure => failure.replace("B7", "")
+    :cut_blank_failure => failure[..failure.size - 9].replace("B7", " ")
   })
 
   if manner.ending is :hangs { _ = tasks.sleep(100h) }

@@ -47,6 +47,11 @@ pub fn parse(source: [u8], plan: Plan, test: TestId) -> Trace {
       or verdict.failed_build(source, expected(plan, test)) == result.build
   }
 
+  // Rule 5: only a build that has a name can get a failed test run again.
+  claim if succeeds and not result.passed and result.build != plan.build {
+    not result.build.is_blank()
+  }
+
   claim if succeeds { result.fits(plan) }
 
   // Rule 2: nothing is salvaged from a damaged trace but a failure.

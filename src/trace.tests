@@ -97,6 +97,7 @@ test "a failure is believed if its name is written with an escape" {
 
 // What a trace itself says of its test or its build.
 type Naming = unnamed | expected | other
+type BuildNaming = unnamed | empty | spaces | expected | other
 
 // Something that a rig prints, in a field of its own or on a line of its own.
 type Aside = other_names | expected_names | steps | opening | closing | quoted | colons
@@ -112,12 +113,14 @@ table aside_text(aside: Aside) -> Str {
   :colons         => `{"build":"9","words":["a",":b"]}`
 }
 
-data Failure { test: Naming, build: Naming, fields: Asides, order: u8 }
+data Failure { test: Naming, build: BuildNaming, fields: Asides, order: u8 }
 
 fn Failure.text(self) -> Text {
   var fields: List<Text> = [`"passed":false`]
   if @test is :expected { fields.push(`"test":"T1"`) }
   if @test is :other { fields.push(`"test":"T2"`) }
+  if @build is :empty { fields.push(`"build":""`) }
+  if @build is :spaces { fields.push(`"build":"  "`) }
   if @build is :expected { fields.push(`"build":"B7"`) }
   if @build is :other { fields.push(`"build":"B6"`) }
   for at, aside in @fields { fields.push("\"rig{at}\":{aside_text(aside)}") }
