@@ -13,8 +13,7 @@
 - **What if an observed outcome contradicts the expression?** Then the program or the plan is wrong,
   so that evaluation isn't evidence, and the report says so.
 - **Has a test "failed" if it says so on another build?** No. That says nothing about the build under
-  test, so the test waits for another rig, and the report warns of the wrong build. That goes for a
-  build of `""` or `"unknown"` too, so a driver that can't tell should leave the field out.
+  test, so the test waits for another rig, and the report warns of the wrong build.
 - **Has a test "failed" if it says so because mcdc stopped it?** Yes, since mcdc can't tell why it
   failed. The report warns that its driver was cut short.
 - **What if damaged output may or may not be a failure?** One example is a trace with two verdicts.
@@ -50,6 +49,10 @@
 - A job that has begun is allowed to end, even if it's no longer needed.
 - A test that fails is never run again, even if its driver then exits with an error or hangs. The
   report shows it, but the exit code depends only on the conditions.
+- A build that's empty, or only white space such as spaces and tabs, names no build. A failure with
+  one is final, as if the field were left out, in damaged output too, and the rig keeps its setup.
+  If the trace is otherwise readable, its warning is "not evidence: the trace names no build". A
+  pass with one is on the wrong build.
 - Output that isn't a readable trace is still a failure of its test, on the plan's build, if it has
   `"passed": false` anywhere. There are three exceptions. If that's a field of an outermost object
   whose own `test` or `build` names another, it's that one's failure, unless the output names the

@@ -57,15 +57,19 @@ pub fn parse(source: [u8], plan: Plan, test: TestId) -> Trace {
   // Rule 2: nothing is salvaged from a damaged trace but a failure.
   claim if succeeds and result.passed { is_as_written(result, decode(source), plan, test) }
 
-  // Rule 3: a trace of this test that can be read is never refused, or cut down.
+  // Rule 3: a trace of this test that can be read is never refused, and a pass never cut down.
   claim if decode(source) returns written and written.test == plan.tests[test].name {
     succeeds and is_as_written(result, written, plan, test)
   }
 
   resolve_all(decode(source), plan, test) catch invalid {
     build = verdict.failed_build(source, expected(plan, test)) else fail invalid
-    Trace { build, passed: false, evaluations: [], warnings: [invalid.message] }
+    bare_failure(build, invalid.message)
   }
+}
+
+fn bare_failure(build: Str, warning: Str) -> Trace {
+  Trace { build, passed: false, evaluations: [], warnings: [warning] }
 }
 
 fn expected(plan: Plan, test: TestId) -> verdict.Expected {
@@ -79,11 +83,14 @@ fn expected(plan: Plan, test: TestId) -> verdict.Expected {
 spec fn is_as_written(trace: Trace, written: WrittenTrace, plan: Plan, test: TestId) -> Bool {
   test < plan.tests.size
     and written.test == plan.tests[test].name
-    and trace.build == written.build
     and trace.passed == written.passed
-    and every evaluation: Evaluation {
-      trace.evaluations.has(evaluation)
-        == any each in written.evaluations { records(each, evaluation, plan) }
+    and if not written.passed and written.build.is_blank() {
+      trace.build == plan.build and trace.evaluations.is_empty()
+    } else {
+      trace.build == written.build and every evaluation: Evaluation {
+        trace.evaluations.has(evaluation)
+          == any each in written.evaluations { records(each, evaluation, plan) }
+      }
     }
 }
 
@@ -110,6 +117,11 @@ fn resolve_all(written: WrittenTrace, plan: Plan, test: TestId) -> Trace {
   // A driver that prints a stale file would otherwise credit this test with another's run.
   if written.test != plan.tests[test].name {
     fail InvalidTrace { message: "the trace is of another test, {json.quote(written.test)}" }
+  }
+
+  // A test that crashes its target can leave the driver with no build to read.
+  if not written.passed and written.build.is_blank() {
+    return bare_failure(plan.build, "the trace names no build")
   }
 
   var evaluations = Set<Evaluation>(), warnings = Set<Text>()

@@ -27,8 +27,10 @@ data Statement {
 
 // Returns the build on which the output says that the test failed. A `"passed": false` is taken to
 // be about the expected test and build, unless it's an outermost object's own and that names
-// others.
+// others. A blank build names none.
 pub fn failed_build(output: [u8], expected: Expected) -> Text? {
+  claim result == expected.build or not is_blank(result)
+
   if not output.contains("false") { return none }
   verdict = plain_verdict(output)
   if verdict == true { return none }
@@ -42,6 +44,9 @@ pub fn failed_build(output: [u8], expected: Expected) -> Text? {
 
   var found: Text? = none, statement = Statement { object: 0 }
   each_field(output, field => {
+    invariant found == expected.build or not is_blank(found)
+    invariant not is_blank(statement.other_build)
+
     if field.object != statement.object {
       statement.conclude(edit found, expected.build)
       statement = Statement { object: field.object }
@@ -50,8 +55,9 @@ pub fn failed_build(output: [u8], expected: Expected) -> Text? {
     match field.place {
       :own if field.name == "test" and not names_test =>
         statement.is_of_other_test = field.whole_text() is not none
-      :own if field.name == "build" and not names_build =>
+      :own if field.name == "build" and not names_build => if not field.is_blank() {
         statement.other_build = field.whole_text()
+      }
       :own => if field.is_failure() { statement.has_failed = true }
       :among_values if expected.is_passed_a_condition => {}
       else => if field.is_failure() and verdict is none { found = expected.build }
@@ -61,6 +67,8 @@ pub fn failed_build(output: [u8], expected: Expected) -> Text? {
   statement.conclude(edit found, expected.build)
   found
 }
+
+spec fn is_blank(build: Text?) -> Bool { build is some(name) and name.is_blank() }
 
 // A failure on the expected build is never replaced by one on another.
 fn Statement.conclude(self, edit found: Text?, build: Str) {
@@ -74,6 +82,8 @@ fn plain_verdict(output: [u8]) -> Bool? {
 }
 
 fn Field.is_failure(self) -> Bool { @name == "passed" and @value.starts_with("false") }
+
+fn Field.is_blank(self) -> Bool { @text() is some(text) and text.is_blank() }
 
 // Returns the field's value if it's a string, unless that's cut short or malformed.
 fn Field.text(self) -> Text? { json.unquote(try (try @quoted()).utf8()) }
