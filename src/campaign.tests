@@ -72,3 +72,15 @@ test "a campaign is stalled only while every rig is idle and one could run a wai
   campaign.fail_job(0, "it broke")
   expect campaign.statuses == [:waiting] and not campaign.is_stalled()
 }
+
+test "a failure on the wrong build is still told of once its test is dropped" {
+  var campaign = two_rigs(["T0 air TT", "T1 air FT", "T2 air FT"])
+  begin_test(edit campaign, 0, 2)
+  failure = observing(campaign.plan, 2, "FT=F", passed: false)
+  campaign.finish_run(0, Trace { ..failure, build: "B6" })
+  run_test(edit campaign, 1, 0, "TT=T")
+  run_test(edit campaign, 1, 1, "FT=F")
+  expect campaign.statuses[2] == :dropped
+  expect campaign.warnings
+    == [Warning { rig: 0, test: 2, message: `it failed on the wrong build, "B6"` }]
+}

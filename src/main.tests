@@ -283,6 +283,35 @@ test "a pass with a blank build is on the wrong build" with scenarios {
   })
 }
 
+test "a failure on the wrong build stays in the report after a pass on the right one"
+    with scenarios {
+  with_lab(["r0 air sea ice"], () => {
+    write_file("plan.json", plan_text("a", ["r0 air", "r1 air"], two_tests))
+    failure = trace_text("air1", "", passed: false, build: "unknown")
+    Rigs.set_reply("r0", "air1", failure[..failure.size - each(0, 5)])
+    Rigs.set_trace("air1", "T=T", true)
+    Rigs.set_trace("air2", "F=F", true)
+    ended = run_command(command)
+    expect ended.exit_code == 0
+    expect ended.stdout == """
+      Build B7: 1 of 1 condition shown
+
+      Evidence pairs
+        warn: a
+          a=T -> T  (air1 on r1)
+          a=F -> F  (air2 on r1)
+
+      Tests
+        air1: passed on r1
+        air2: passed on r1
+
+      Warnings
+        air1 on r0: it failed on the wrong build, "unknown"
+
+      """
+  })
+}
+
 // What a driver prints for one run, and how it then ends.
 data Manner { output: Output, ending: Ending }
 
