@@ -87,6 +87,8 @@ pub type Campaign {
   claim every method { identical(@plan, old @plan) }
   // Rules 3 and 5: only the end of a run changes the runs, so no verdict is ever forgotten.
   claim every method except [finish_run] { identical(@evidence, old @evidence) }
+  // Rule 8: nor is a warning, whatever becomes of its test.
+  claim every method { keeps_all(@warnings, old @warnings) }
   // Rule 5: a rig is only taken to be in a setup once it has been configured.
   claim every method except [finish_configuring] {
     every rig, state in @rigs { state.setup is none or state.setup == (old @rigs)[rig].setup }
@@ -109,6 +111,18 @@ spec fn give_up_the_same(rigs: [RigState], others: [RigState]) -> Bool {
     identical(state.failed_setups, others[rig].failed_setups)
       and identical(state.failed_tests, others[rig].failed_tests)
   }
+}
+
+pub spec fn keeps_all(warnings: [Warning], earlier: [Warning]) -> Bool {
+  every warning in earlier { warnings.has(warning) }
+}
+
+// Whether a verdict or a warning says that the test failed on this rig.
+pub spec fn Campaign.tells_of_failure(self, rig: RigId, test: TestId) -> Bool {
+  (any run in @evidence.runs { run.rig == rig and run.test == test and not run.passed })
+    or any warning in @warnings {
+      warning.rig == rig and warning.test == test and warning.message.bytes.starts_with("it failed")
+    }
 }
 
 spec fn is_redundant(test: Test, evidence: Evidence) -> Bool {
@@ -243,6 +257,11 @@ pub fn Campaign.finish_run(edit self, rig: RigId, trace: Trace) {
 
   claim if trace.build == @plan.build { give_up_the_same(@rigs, old @rigs) }
 
+  // Rule 8: a failure is on record, on whatever build it was.
+  claim if not trace.passed and old @rigs[rig].activity is :running(test) {
+    @tells_of_failure(rig, test)
+  }
+
   :running(test) = @rigs[rig].activity else panic("the rig is running a test")
   if trace.build != @plan.build {
     @fail_job(rig, "it ran on the wrong build, {json.quote(trace.build)}")
@@ -286,6 +305,9 @@ pub fn Campaign.forget_setup(edit self, rig: RigId) {
 pub fn Campaign.fail_job(edit self, rig: RigId, message: Str) {
   claim work_left(self) < work_left(old self)
   claim @rigs[rig].setup is none
+  claim if old @rigs[rig].activity is :configuring(test) | :running(test) {
+    @warnings == old @warnings + [Warning { rig, test, message }]
+  }
 
   test = match @rigs[rig].activity {
     :idle => panic("the rig has a job")

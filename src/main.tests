@@ -326,6 +326,8 @@ type Output =
   | noisy_failure
   | blank_failure
   | cut_blank_failure
+  | old_failure
+  | cut_old_failure
 
 type Ending = exits | errs | hangs
 type Manners = List<Manner> where it.size <= 8
@@ -373,6 +375,8 @@ fn unreliable_driver(_name: Str) -> u8 {
     :noisy_failure => "booting\n{failure}\ncore dumped"
     :blank_failure => failure.replace("B7", "")
     :cut_blank_failure => failure[..failure.size - 9].replace("B7", " ")
+    :old_failure => failure.replace("B7", "B6")
+    :cut_old_failure => failure[..failure.size - 9].replace("B7", "B6")
   })
 
   if manner.ending is :hangs { _ = tasks.sleep(100h) }
@@ -401,7 +405,12 @@ test "however drivers end, each verdict is final and the report agrees with the 
       has_hung = run.manner.ending is :hangs
       expect warnings.is_empty()
         == (run.has_passed() or run.manner.output is :failure and not has_hung)
-      expect warnings.any(line => line.ends_with("it timed out")) == has_hung
+      if run.manner.output is :old_failure | :cut_old_failure {
+        expect warnings == ["  {citation}: it failed on the wrong build, \"B6\""]
+      } else {
+        expect warnings.any(line => line.ends_with("it timed out")) == has_hung
+        expect not warnings.any(line => line.contains("it failed"))
+      }
     }
 
     // air1 is half of both pairs, and each of them has two candidates for its other half.

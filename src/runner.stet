@@ -2,7 +2,7 @@
 // methods don't wait, so a job's result and the jobs that follow from it are a single step.
 import io
 import tasks
-import ./campaign { Campaign, steps_left }
+import ./campaign { Campaign, keeps_all, steps_left }
 import ./driver { Driver, TestResult }
 import ./partners { Prospects }
 import ./plan { Plan, RigId, TestId }
@@ -63,6 +63,13 @@ fn Dispatcher.end_job(edit self, rig: RigId, ending: JobResult) {
   } else {
     @campaign.evidence.runs == old @campaign.evidence.runs
   }
+
+  // Rule 8: a failure is on record, on whatever build it was, and no earlier warning is lost.
+  claim if ending is :traced(ended) and not ended.trace.passed {
+    old @campaign.rigs[rig].activity is :running(test) and @campaign.tells_of_failure(rig, test)
+  }
+
+  claim keeps_all(@campaign.warnings, old @campaign.warnings)
 
   // Rule 5: a rig that may have been left in any state has to be configured again.
   claim if ending is :fault(_) | :traced(TestResult { was_cut_short: true, .. }) {
