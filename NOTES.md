@@ -12,8 +12,6 @@
   isn't evidence. The rigs have to record every condition of a decision.
 - **What if an observed outcome contradicts the expression?** Then the program or the plan is wrong,
   so that evaluation isn't evidence, and the report says so.
-- **Has a test "failed" if it says so on another build?** No. That says nothing about the build under
-  test, so the test waits for another rig, and the report warns of the wrong build.
 - **Has a test "failed" if it says so because mcdc stopped it?** Yes, since mcdc can't tell why it
   failed. The report warns that its driver was cut short.
 - **What if damaged output may or may not be a failure?** One example is a trace with two verdicts.
@@ -34,6 +32,7 @@
 6. Unless it's interrupted, the command doesn't stop while a test that a rig could run is waiting,
    and it doesn't go on forever.
 7. An expression that's written with C's operators is either read as C reads it, or refused.
+8. If a test's own trace says that it failed, on whatever build, the report says so.
 
 ## Other rules
 - A name that's written twice in an expression is one condition. Its name has letters, digits, `_`
@@ -53,6 +52,9 @@
   one is final, as if the field were left out, in damaged output too, and the rig keeps its setup.
   If the trace is otherwise readable, its warning is "not evidence: the trace names no build". A
   pass with one is on the wrong build.
+- Any other text but the plan's build, even `unknown`, names another build. A run there gives no
+  verdict for rule 5, so the test waits for another rig. Its one warning is "it failed on the wrong
+  build" or, for a pass, "it ran on the wrong build", with that build's name.
 - Output that isn't a readable trace is still a failure of its test, on the plan's build, if it has
   `"passed": false` anywhere. There are three exceptions. If that's a field of an outermost object
   whose own `test` or `build` names another, it's that one's failure, unless the output names the

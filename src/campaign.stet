@@ -264,7 +264,8 @@ pub fn Campaign.finish_run(edit self, rig: RigId, trace: Trace) {
 
   :running(test) = @rigs[rig].activity else panic("the rig is running a test")
   if trace.build != @plan.build {
-    @fail_job(rig, "it ran on the wrong build, {json.quote(trace.build)}")
+    verb = if trace.passed { "ran" } else { "failed" }
+    @fail_job(rig, "it {verb} on the wrong build, {json.quote(trace.build)}")
 
     // The setup's other tests would be wasted on this rig too.
     spec faulted = self
