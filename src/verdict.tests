@@ -65,3 +65,8 @@ test "a failure that a wrapper adds is found wherever the harness's output stops
     expect failed_build(whole[..size] + ending, expecting("B7")) == "B7"
   }
 }
+
+test "a failure in well-formed JSON isn't hidden by a rig's field with an odd name" {
+  field = each(`"C:\\":":{"`, `",x":":{"`, `"self\"test":"ram"`)
+  expect failed_build("\{{field},\"passed\":false}", expecting("B7")) == "B7"
+}
