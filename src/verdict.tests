@@ -1,3 +1,4 @@
+import json
 import ./samples { trace_text }
 
 const failure = `{"test":"T1","build":"B7","passed":false`
@@ -69,4 +70,33 @@ test "a failure that a wrapper adds is found wherever the harness's output stops
 test "a failure in well-formed JSON isn't hidden by a rig's field with an odd name" {
   field = each(`"C:\\":":{"`, `",x":":{"`, `"self\"test":"ram"`)
   expect failed_build("\{{field},\"passed\":false}", expecting("B7")) == "B7"
+}
+
+table Scrap | text: Str {
+  quote     | `"`
+  backslash | `\`
+  colon     | ":"
+  comma     | ","
+  opening   | `{`
+  closing   | `}`
+  test_name | "test"
+  build     | "build"
+}
+
+type Scraps = List<Scrap> where it.size <= 3
+
+fn quoted(scraps: Scraps) -> Text { json.quote(scraps.map(scrap => scrap.text).join("")) }
+
+test "in well-formed JSON, no text in a rig's fields changes whose failure it is" (
+  fields: List<(Scraps, Scraps)>,
+) {
+  var added = Map<Text, Text>()
+  for (name, value) in fields {
+    if quoted(name) is not `"test"` | `"build"` { added[quoted(name)] = quoted(value) }
+  }
+
+  start = "\{" + added.map((name, value) => "{name}:{value},").join("")
+  expect failed_build(start + `"passed":false}`, expecting("B7")) == "B7"
+  expect failed_build(start + `"build":"B6","passed":false}`, expecting("B7")) == "B6"
+  expect failed_build(start + `"test":"T2","passed":false}`, expecting("B7")) is none
 }
