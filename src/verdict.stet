@@ -34,16 +34,17 @@ pub fn failed_build(output: [u8], expected: Expected) -> Text? {
   if not output.contains("false") { return none }
   verdict = plain_verdict(output)
   if verdict == true { return none }
+  is_damaged = verdict is none
 
   // Damage can make a rig's names look like the trace's own, so the expected ones prevail.
   var names_test = false, names_build = false
-  each_field(output, field => if verdict is none or field.place is :own {
+  each_field(output, is_damaged, field => if is_damaged or field.place is :own {
     if field.name == "test" and field.text() == expected.test { names_test = true }
     if field.name == "build" and field.text() == expected.build { names_build = true }
   })
 
   var found: Text? = none, statement = Statement { object: 0 }
-  each_field(output, field => {
+  each_field(output, is_damaged, field => {
     invariant found == expected.build or not is_blank(found)
     invariant not is_blank(statement.other_build)
 
@@ -60,7 +61,7 @@ pub fn failed_build(output: [u8], expected: Expected) -> Text? {
       }
       :own => if field.is_failure() { statement.has_failed = true }
       :among_values if expected.is_passed_a_condition => {}
-      else => if field.is_failure() and verdict is none { found = expected.build }
+      else => if field.is_failure() and is_damaged { found = expected.build }
     }
   })
 
@@ -103,12 +104,15 @@ fn Field.quoted(self) -> [u8]? {
   @value.slice(0, end + 1)
 }
 
-fn each_field(output: [u8], visit: fn(Field)) {
+// A name that seems to be inside a string is only a field's if the output is damaged.
+fn each_field(output: [u8], is_damaged: Bool, visit: fn(Field)) {
   var object = 0, depth = 0, name_end = 0
   var is_in_text = false, is_escaped = false, is_among_values = false
   for at, byte in output {
     if at < name_end { continue }
-    if byte == '"' and leading_name(output[at..]) is some((name, value)) {
+    if byte == '"'
+        and (is_damaged or not is_in_text)
+        and leading_name(output[at..]) is some((name, value)) {
       place: Place = if is_among_values {
         :among_values
       } else if depth == 1 {
