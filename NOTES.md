@@ -1,30 +1,12 @@
 # Notes
 
 ## Open questions about the spec
-- **May both halves of a pair come from one test?** The spec says "two runs", so they may not. A test
-  that evaluates a decision both ways still needs a partner.
-- **What is a test "predicted to show"?** Every condition that would change a decision's outcome if
-  it alone were flipped in one of the test's predictions, whether or not a partner is in sight. So a
-  test that has no partner still runs, and one that is predicted to show nothing is dropped at once.
-- **Which is "the same build"?** The one that the plan names. Two runs on some other build aren't a
-  pair, even if they agree with each other.
-- **What about a condition that short-circuiting skipped?** It wasn't observed, so that evaluation
-  isn't evidence. The rigs have to record every condition of a decision.
-- **What if an observed outcome contradicts the expression?** Then the program or the plan is wrong,
-  so that evaluation isn't evidence, and the report says so.
-- **Has a test "failed" if it says so because mcdc stopped it?** Yes, since mcdc can't tell why it
-  failed. The report warns that its driver was cut short.
-- **What if damaged output may or may not be a failure?** One example is a trace with two verdicts.
-  It counts as a failure, since a second run could hide a real one. The report has a warning too.
-- **Should a job have a time limit by default?** The spec gives none, so without `--timeout` a driver
-  that hangs holds up the campaign until it's interrupted.
-- **May a driver leave a process running?** Yes, if it exits by itself, even with an error. It's then
-  up to the driver that the process leaves the rig alone. Killing those would make rule 5 stricter,
-  but would also end a simulator that `configure` starts.
+- **Is a failure whose `test` is blank this test's own?** As built it isn't, though a blank `build`
+  is as if it were left out. The report warns of "another test", and the test waits for another rig.
 
 ## Rules that must always hold
 1. The two runs of an evidence pair differ in exactly that one condition, and in the outcome.
-2. Only what passing tests observed on the build under test is evidence. A prediction never is.
+2. Only what passing tests observed on the plan's build is evidence. A prediction never is.
 3. A condition is reported as lacking a pair only if the runs that count hold none.
 4. A waiting test is dropped only when everything it was predicted to show is already shown.
 5. A rig does one thing at a time, and runs a test only in that test's setup. No test is on two rigs
@@ -35,6 +17,16 @@
 8. If a test's own trace says that it failed, on whatever build, the report says so.
 
 ## Other rules
+- The two halves of a pair come from different tests. A test that evaluates a decision both ways
+  still needs a partner.
+- A test is "predicted to show" every condition that would change a decision's outcome if it alone
+  were flipped in one of the test's predictions, whether or not a partner is in sight. So a test
+  that has no partner still runs, and one that is predicted to show nothing is dropped at once.
+- "The same build" is the one that the plan names. Two runs on some other build aren't a pair, even
+  if they agree with each other.
+- An evaluation in which short-circuiting skipped a condition isn't evidence. The rigs have to
+  record every condition of a decision.
+- An evaluation whose outcome contradicts the expression isn't evidence, and the report says so.
 - A name that's written twice in an expression is one condition. Its name has letters, digits, `_`
   and `.`, doesn't begin with a digit, and isn't `true` or `false`. Parentheses nest almost 500
   deep.
@@ -48,6 +40,10 @@
 - A job that has begun is allowed to end, even if it's no longer needed.
 - A test that fails is never run again, even if its driver then exits with an error or hangs. The
   report shows it, but the exit code depends only on the conditions.
+- A test that says it failed because mcdc stopped it has failed. The report warns that its driver
+  was cut short.
+- Damaged output that may or may not be a failure, such as a trace with two verdicts, counts as one.
+  The report has a warning too.
 - A build that's empty, or only white space such as spaces and tabs, names no build. A failure with
   one is final, as if the field were left out, in damaged output too, and the rig keeps its setup.
   If the trace is otherwise readable, its warning is "not evidence: the trace names no build". A
@@ -60,6 +56,8 @@
   whose own `test` or `build` names another, it's that one's failure, unless the output names the
   expected one too. In well-formed JSON that has a verdict of its own, only its own fields count.
   And if the plan has a condition named `passed`, that's what it means among an evaluation's values.
+- A job has no time limit without `--timeout`, so a driver that hangs holds up the campaign until
+  it's interrupted.
 - A driver that prints more than 1 GiB is stopped, as if it had timed out.
 - Any other error, timeout or unreadable trace is a fault of the rig, which isn't given that test
   again and is reconfigured before its next one.
@@ -70,6 +68,8 @@
   terminal, so it can't ask for a password.
 - A driver that's stopped gets SIGTERM with its process group, and all that it started is killed
   within 10 seconds. If a driver is killed, so is all that it started.
+- A driver that exits by itself, even with an error, may leave a process running, such as a
+  simulator. mcdc leaves it alone, and it's up to the driver that the process keeps off the rig.
 - A pass is a fault of the rig if something that the driver left running still holds its output
   open a second after it exits.
 - While nobody reads mcdc's standard error, as under a paused pager, the campaign can pause too, and
