@@ -1,8 +1,11 @@
 # Notes
 
 ## Open questions about the spec
-- **Is a failure whose `test` is blank this test's own?** As built it isn't, though a blank `build`
-  is as if it were left out. The report warns of "another test", and the test waits for another rig.
+- **Is a saved result that has been deleted "damaged"?** As built it is, where that can be seen: the
+  results are numbered, and a folder with a gap is refused, since the lost one may be a failure. So
+  a damaged result can't just be removed. Deleting the latest results goes unnoticed.
+- **Does "all that the driver printed" include its standard error?** As built, only its standard
+  output is saved. Its standard error is still passed on.
 
 ## Rules that must always hold
 1. The two runs of an evidence pair differ in exactly that one condition, and in the outcome.
@@ -15,6 +18,12 @@
    and it doesn't go on forever.
 7. An expression that's written with C's operators is either read as C reads it, or refused.
 8. If a test's own trace says that it failed, on whatever build, the report says so.
+9. A result is safely on disk before it affects any job or the report, unless it can't be saved.
+   However mcdc is stopped, even killed, no saved result is lost or changed, and no test with a
+   saved verdict runs again.
+10. A saved trace gives just the evidence that it would give if it came in now. A saved verdict
+    never changes.
+11. A saved failure is in every later report.
 
 ## Other rules
 - The two halves of a pair come from different tests. A test that evaluates a decision both ways
@@ -48,6 +57,10 @@
   one is final, as if the field were left out, in damaged output too, and the rig keeps its setup.
   If the trace is otherwise readable, its warning is "not evidence: the trace names no build". A
   pass with one is on the wrong build.
+- A `test` that's empty or only white space names no test. A failure with one is this test's own, as
+  if the field were left out, in damaged output too. If the trace is otherwise readable, its one
+  warning is "not evidence: the trace names no test", even if its build is blank as well. A pass
+  with one is another test's, and so a fault of the rig.
 - Any other text but the plan's build, even `unknown`, names another build. A run there gives no
   verdict for rule 5, so the test waits for another rig. Its one warning is "it failed on the wrong
   build" or, for a pass, "it ran on the wrong build", with that build's name.
@@ -74,4 +87,25 @@
   open a second after it exits.
 - While nobody reads mcdc's standard error, as under a paused pager, the campaign can pause too, and
   so can its timeouts.
-- Nothing is saved between invocations, so a second one starts the campaign afresh.
+
+### With `--results`
+- Verdicts and failures on the wrong build are saved. Other faults and passes on the wrong build
+  aren't, and nor is dropping. A saved result is never held against its rig.
+- Of a driver that's stopped for printing more than 1 GiB, only the output that was read is saved.
+- Saved results are taken in in the order in which they counted, before any rig is touched. Their
+  warnings come first, including that a driver was cut short. The count on standard error includes
+  those of tests that have left the plan.
+- A test is known by its name alone. Its saved verdict counts even if today's plan would drop it, or
+  no longer has its rig.
+- The results of a test that has left the plan aren't evidence, and stay saved. Its pass isn't
+  mentioned, its failure has the one warning "it failed, and is no longer in the plan", and its
+  failure on the wrong build keeps the usual one.
+- If a result can't be saved, no more jobs start, not even the test that a rig was being configured
+  for. Those under way end, and their results are saved if they can be. The exit code is 4, even
+  after Ctrl-C, but 3 if the report is lost too.
+- The folder is refused, with exit code 2, if it has results for another build, is in use, can't be
+  created, read or written, or has a damaged result. It has to be writable even if nothing is left
+  to run. A second verdict for one of the plan's tests, as after mixing two folders, is damage.
+- mcdc's own files there are `result-NNNNNN.mcdc` and the hidden ones that it writes on the way to a
+  save. An unfinished save is ignored, and all other files are left alone.
+- On a network disk, the folder's lock may keep out only an mcdc on the same machine.
