@@ -259,6 +259,26 @@ test "a failure with a blank build is final, and its rig keeps the setup" with s
   })
 }
 
+test "a failure with a blank test is final" with scenarios {
+  with_lab(["r0 air sea ice"], () => {
+    write_file("plan.json", plan_text("a", ["r0 air", "r1 air"], two_tests))
+    Rigs.set_reply("r0", "air1", trace_text("", "", passed: false))
+    Rigs.set_trace("air2", "F=F", true)
+    ended = run_command(command)
+    expect ended.exit_code == 1
+    expect ended.stdout.ends_with("""
+      Tests
+        air1: FAILED on r0
+        air2: passed on r0
+
+      Warnings
+        air1 on r0: not evidence: the trace names no test
+
+      """)
+    expect Rigs.jobs() == ["configure r0 air", "run r0 air1", "run r0 air2"]
+  })
+}
+
 test "a pass with a blank build is on the wrong build" with scenarios {
   with_lab(["r0 air sea ice"], () => {
     write_file("plan.json", plan_text("a", ["r0 air"], two_tests))

@@ -58,7 +58,7 @@ pub fn parse(source: [u8], plan: Plan, test: TestId) -> Trace {
   claim if succeeds and result.passed { is_as_written(result, decode(source), plan, test) }
 
   // Rule 3: a trace of this test that can be read is never refused, and a pass never cut down.
-  claim if decode(source) returns written and written.test == plan.tests[test].name {
+  claim if decode(source) returns written and is_of_test(written, plan, test) {
     succeeds and is_as_written(result, written, plan, test)
   }
 
@@ -80,12 +80,19 @@ fn expected(plan: Plan, test: TestId) -> verdict.Expected {
   }
 }
 
-spec fn is_as_written(trace: Trace, written: WrittenTrace, plan: Plan, test: TestId) -> Bool {
+// A pass has to name its test, but a failure only has to name no other.
+spec fn is_of_test(written: WrittenTrace, plan: Plan, test: TestId) -> Bool {
   test < plan.tests.size
-    and written.test == plan.tests[test].name
+    and (written.test == plan.tests[test].name or not written.passed and written.test.is_blank())
+}
+
+spec fn is_as_written(trace: Trace, written: WrittenTrace, plan: Plan, test: TestId) -> Bool {
+  is_of_test(written, plan, test)
     and trace.passed == written.passed
     and if not written.passed and written.build.is_blank() {
       trace.build == plan.build and trace.evaluations.is_empty()
+    } else if not written.passed and written.test.is_blank() {
+      trace.build == written.build and trace.evaluations.is_empty()
     } else {
       trace.build == written.build and every evaluation: Evaluation {
         trace.evaluations.has(evaluation)
@@ -111,8 +118,13 @@ fn decode(source: [u8]) -> WrittenTrace {
 
 fn resolve_all(written: WrittenTrace, plan: Plan, test: TestId) -> Trace {
   require test < plan.tests.size
-  claim succeeds == (written.test == plan.tests[test].name)
+  claim succeeds == is_of_test(written, plan, test)
   claim if succeeds { is_as_written(result, written, plan, test) }
+
+  if not written.passed and written.test.is_blank() {
+    build: Str = if written.build.is_blank() { plan.build } else { written.build }
+    return bare_failure(build, "the trace names no test")
+  }
 
   // A driver that prints a stale file would otherwise credit this test with another's run.
   if written.test != plan.tests[test].name {

@@ -96,8 +96,7 @@ test "a failure is believed if its name is written with an escape" {
 }
 
 // What a trace itself says of its test or its build.
-type Naming = unnamed | expected | other
-type BuildNaming = unnamed | empty | spaces | expected | other
+type Naming = unnamed | empty | spaces | expected | other
 
 // Something that a rig prints, in a field of its own or on a line of its own.
 type Aside = other_names | expected_names | steps | opening | closing | quoted | colons
@@ -113,10 +112,12 @@ table aside_text(aside: Aside) -> Str {
   :colons         => `{"build":"9","words":["a",":b"]}`
 }
 
-data Failure { test: Naming, build: BuildNaming, fields: Asides, order: u8 }
+data Failure { test: Naming, build: Naming, fields: Asides, order: u8 }
 
 fn Failure.text(self) -> Text {
   var fields: List<Text> = [`"passed":false`]
+  if @test is :empty { fields.push(`"test":""`) }
+  if @test is :spaces { fields.push(`"test":" \t"`) }
   if @test is :expected { fields.push(`"test":"T1"`) }
   if @test is :other { fields.push(`"test":"T2"`) }
   if @build is :empty { fields.push(`"build":""`) }
@@ -212,4 +213,19 @@ test "a blank build doesn't make a pass, or another test's failure, this one's o
   blank = each("", "  ")
   expect read_trace(trace_text("T1", "TT=T", build: blank)).build == blank
   expect read_trace(trace_text("T2", "", passed: false, build: blank)) fails InvalidTrace { .. }
+}
+
+test "a readable failure with a blank test is this test's, on the build that it names" {
+  (written, build) = each(("B7", "B7"), ("", "B7"), ("B6", "B6"))
+  text = trace_text(each("", "  ", `\t`), each("", "TT=T FT=T"), passed: false, build: written)
+  expect read_trace(text)
+    == Trace { build, passed: false, evaluations: [], warnings: ["the trace names no test"] }
+}
+
+test "a blank test doesn't make a pass, or another test's failure, this one's" {
+  expect read_trace(trace_text("", "TT=T")) fails InvalidTrace {
+    message: `the trace is of another test, ""`,
+  }
+
+  expect read_trace(`{"test":"T2","test":"","passed":false}`) fails InvalidTrace { .. }
 }

@@ -27,7 +27,7 @@ data Statement {
 
 // Returns the build on which the output says that the test failed. A `"passed": false` is taken to
 // be about the expected test and build, unless it's an outermost object's own and that names
-// others. A blank build names none.
+// others. A blank test or build names none.
 pub fn failed_build(output: [u8], expected: Expected) -> Text? {
   claim result == expected.build or not is_blank(result)
 
@@ -54,8 +54,9 @@ pub fn failed_build(output: [u8], expected: Expected) -> Text? {
     }
 
     match field.place {
-      :own if field.name == "test" and not names_test =>
+      :own if field.name == "test" and not names_test => if not field.is_blank() {
         statement.is_of_other_test = field.whole_text() is not none
+      }
       :own if field.name == "build" and not names_build => if not field.is_blank() {
         statement.other_build = field.whole_text()
       }
