@@ -20,7 +20,8 @@ pub data RigState {
   failed_tests: Set<TestId> = Set(),
 }
 
-pub data Warning { rig: RigId, test: TestId, message: Text }
+// A saved result may be of a rig or a test that has left the plan, so these are names.
+pub data Warning { rig: Text, test: Text, message: Text }
 
 pub type Campaign {
   pub readonly plan: Plan,
@@ -75,11 +76,10 @@ pub type Campaign {
   claim every later, run in @evidence.runs {
     every earlier in 0..later { @evidence.runs[earlier].test != run.test }
   }
-  // All that's recorded is of the plan's rigs, tests and decisions, so it can be reported.
+  // All that's recorded is of the plan's decisions, so it can be reported.
   claim every run in @evidence.runs {
-    run.rig < @rigs.size and every each in run.evaluations { each.vector.fits(@plan.decisions) }
+    every each in run.evaluations { each.vector.fits(@plan.decisions) }
   }
-  claim every warning in @warnings { warning.rig < @rigs.size and warning.test < @statuses.size }
   // No test is cited as its own partner.
   claim every _, pair in @evidence.pairs {
     @evidence.runs[pair.earlier.run].test != @evidence.runs[pair.later.run].test
@@ -118,8 +118,10 @@ pub spec fn keeps_all(warnings: [Warning], earlier: [Warning]) -> Bool {
 }
 
 // Whether a verdict or a warning says that the test failed on this rig.
-pub spec fn Campaign.tells_of_failure(self, rig: RigId, test: TestId) -> Bool {
-  (any run in @evidence.runs { run.rig == rig and run.test == test and not run.passed })
+pub spec fn Campaign.tells_of_failure(self, rig: Str, test: Str) -> Bool {
+  (any run in @evidence.runs {
+    run.rig == rig and @plan.tests.get(run.test)?.name == test and not run.passed
+  })
     or any warning in @warnings {
       warning.rig == rig and warning.test == test and warning.message.bytes.starts_with("it failed")
     }
@@ -252,14 +254,14 @@ pub fn Campaign.finish_run(edit self, rig: RigId, trace: Trace) {
   // A trace from the plan's build is recorded as it was read, and one from another build isn't.
   claim if trace.build != @plan.build { @evidence.runs == old @evidence.runs }
   claim if trace.build == @plan.build and old @rigs[rig].activity is :running(test) {
-    @evidence.runs == old @evidence.runs + [trace.as_run(rig, test)]
+    @evidence.runs == old @evidence.runs + [trace.as_run(@plan.rigs[rig].name, test)]
   }
 
   claim if trace.build == @plan.build { give_up_the_same(@rigs, old @rigs) }
 
   // Rule 8: a failure is on record, on whatever build it was.
   claim if not trace.passed and old @rigs[rig].activity is :running(test) {
-    @tells_of_failure(rig, test)
+    @tells_of_failure(@plan.rigs[rig].name, @plan.tests[test].name)
   }
 
   :running(test) = @rigs[rig].activity else panic("the rig is running a test")
@@ -277,14 +279,14 @@ pub fn Campaign.finish_run(edit self, rig: RigId, trace: Trace) {
   }
 
   for warning in trace.warnings {
-    @warnings.push(Warning { rig, test, message: "not evidence: {warning}" })
+    @warnings.push(warning_of(@plan, rig, test, "not evidence: {warning}"))
   }
 
   @rigs[rig].activity = :idle
   @statuses[test] = :finished
   @evidence.add(Run {
     test,
-    rig,
+    rig: @plan.rigs[rig].name,
     build: trace.build,
     passed: trace.passed,
     evaluations: trace.evaluations,
@@ -307,7 +309,7 @@ pub fn Campaign.fail_job(edit self, rig: RigId, message: Str) {
   claim work_left(self) < work_left(old self)
   claim @rigs[rig].setup is none
   claim if old @rigs[rig].activity is :configuring(test) | :running(test) {
-    @warnings == old @warnings + [Warning { rig, test, message }]
+    @warnings == old @warnings + [warning_of(@plan, rig, test, message)]
   }
 
   test = match @rigs[rig].activity {
@@ -325,9 +327,13 @@ pub fn Campaign.fail_job(edit self, rig: RigId, message: Str) {
 
   @rigs[rig].activity = :idle
   @rigs[rig].setup = none
-  @warnings.push(Warning { rig, test, message })
+  @warnings.push(warning_of(@plan, rig, test, message))
   drop_redundant(edit @statuses, @plan.tests, @evidence)
   proof giving_up(@plan.tests, old @rigs[rig], @rigs[rig], test)
   prove chances(@plan.tests, @rigs) < chances(old @plan.tests, old @rigs)
   proof less_work_is_a_step(old self, self)
+}
+
+fn warning_of(plan: Plan, rig: RigId, test: TestId, message: Str) -> Warning {
+  Warning { rig: plan.rigs[rig].name, test: plan.tests[test].name, message }
 }

@@ -47,7 +47,7 @@ test "after a fault the test waits for another rig, and this one has to be recon
   campaign.fail_job(0, "it timed out")
   expect campaign.statuses[0] == :waiting and campaign.rigs[0].setup is none
   expect not campaign.can_run(0, 0) and campaign.can_run(1, 0) and campaign.can_run(0, 1)
-  expect campaign.warnings == [Warning { rig: 0, test: 0, message: "it timed out" }]
+  expect campaign.warnings == [Warning { rig: "r0", test: "T0", message: "it timed out" }]
 }
 
 test "a rig gives up a setup that it can't load, or that has the wrong build" {
@@ -82,5 +82,5 @@ test "a failure on the wrong build is still told of once its test is dropped" {
   run_test(edit campaign, 1, 1, "FT=F")
   expect campaign.statuses[2] == :dropped
   expect campaign.warnings
-    == [Warning { rig: 0, test: 2, message: `it failed on the wrong build, "B6"` }]
+    == [Warning { rig: "r0", test: "T2", message: `it failed on the wrong build, "B6"` }]
 }

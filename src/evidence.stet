@@ -1,8 +1,10 @@
 // The runs that have ended, and the evidence pairs among them. Predictions never reach this module.
-import ./plan { Condition, Plan, RigId, TestId, Vector }
+import ./plan { Condition, Plan, TestId, Vector }
 
 pub data Evaluation { vector: Vector, outcome: Bool }
-pub data Run { test: TestId, rig: RigId, build: Text, passed: Bool, evaluations: List<Evaluation> }
+
+// The rig is named, since a saved run may be from one that has left the plan.
+pub data Run { test: TestId, rig: Text, build: Text, passed: Bool, evaluations: List<Evaluation> }
 
 // An evaluation, and the position in `Evidence.runs` of a run that observed it.
 pub data Sighting { run: Size, evaluation: Evaluation }

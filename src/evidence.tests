@@ -3,7 +3,7 @@ fn seen(values: [Bool], outcome: Bool) -> Evaluation {
 }
 
 fn passing(evaluations: [Evaluation]) -> Run {
-  Run { test: 0, rig: 0, build: "B7", passed: true, evaluations }
+  Run { test: 0, rig: "r0", build: "B7", passed: true, evaluations }
 }
 
 fn shown_by(runs: [Run]) -> List<Size> {

@@ -16,7 +16,7 @@ pub fn render(campaign: Campaign) -> Text {
     + section("Evidence pairs", pair_entries(campaign))
     + section("Conditions lacking a pair", lacking_entries(campaign))
     + section("Tests", test_lines(campaign))
-    + section("Warnings", campaign.warnings.map(warning => warning_line(campaign.plan, warning)))
+    + section("Warnings", campaign.warnings.map(warning => warning_line(warning)))
 }
 
 // Whether every condition of every decision has a pair.
@@ -95,9 +95,8 @@ spec fn citation(campaign: Campaign, condition: Condition, sighting: Sighting) -
   decision = campaign.plan.decisions.get(condition.decision) else return []
   run = campaign.evidence.runs.get(sighting.run) else return []
   test = campaign.plan.tests.get(run.test) else return []
-  rig = campaign.plan.rigs.get(run.rig) else return []
   values = spelled(decision.expression.conditions, sighting.evaluation)
-  "\n    ".bytes + values + "  (" + test.name.bytes + " on " + rig.name.bytes + ")"
+  "\n    ".bytes + values + "  (" + test.name.bytes + " on " + run.rig.bytes + ")"
 }
 
 fn lacking_entries(campaign: Campaign) -> List<Text> {
@@ -150,7 +149,7 @@ fn condition_name(plan: Plan, condition: Condition) -> Text {
 fn describe(campaign: Campaign, sighting: Sighting) -> Text {
   plan = campaign.plan
   run = campaign.evidence.runs[sighting.run]
-  "{sighting.evaluation.describe(plan)}  ({plan.tests[run.test].name} on {plan.rigs[run.rig].name})"
+  "{sighting.evaluation.describe(plan)}  ({plan.tests[run.test].name} on {run.rig})"
 }
 
 // For each condition, finds the first evaluation that counts and could be half of its pair.
@@ -202,14 +201,13 @@ fn test_lines(campaign: Campaign) -> List<Text> {
 }
 
 fn verdict(plan: Plan, run: Run) -> Text {
-  rig = plan.rigs[run.rig].name
-  if not run.passed { return "FAILED on {rig}" }
+  if not run.passed { return "FAILED on {run.rig}" }
   observed = Set.of(run.evaluations.map(evaluation => evaluation.vector))
   is_as_predicted = observed == Set.of(plan.tests[run.test].predictions)
-  if is_as_predicted { "passed on {rig}" } else { "passed on {rig}, but not as predicted" }
+  if is_as_predicted { "passed on {run.rig}" } else { "passed on {run.rig}, but not as predicted" }
 }
 
-fn warning_line(plan: Plan, warning: Warning) -> Text {
+fn warning_line(warning: Warning) -> Text {
   message = printf.replace_control_chars(warning.message)  // It may quote a trace.
-  "{plan.tests[warning.test].name} on {plan.rigs[warning.rig].name}: {message}"
+  "{warning.test} on {warning.rig}: {message}"
 }

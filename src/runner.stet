@@ -59,14 +59,16 @@ fn Dispatcher.end_job(edit self, rig: RigId, ending: JobResult) {
   // is.
   claim if ending is :traced(ended) and ended.trace.build == @campaign.plan.build {
     old @campaign.rigs[rig].activity is :running(test)
-      and @campaign.evidence.runs == old @campaign.evidence.runs + [ended.trace.as_run(rig, test)]
+      and @campaign.evidence.runs
+        == old @campaign.evidence.runs + [ended.trace.as_run(@campaign.plan.rigs[rig].name, test)]
   } else {
     @campaign.evidence.runs == old @campaign.evidence.runs
   }
 
   // Rule 8: a failure is on record, on whatever build it was, and no earlier warning is lost.
   claim if ending is :traced(ended) and not ended.trace.passed {
-    old @campaign.rigs[rig].activity is :running(test) and @campaign.tells_of_failure(rig, test)
+    old @campaign.rigs[rig].activity is :running(test)
+      and @campaign.tells_of_failure(@campaign.plan.rigs[rig].name, @campaign.plan.tests[test].name)
   }
 
   claim keeps_all(@campaign.warnings, old @campaign.warnings)

@@ -1,7 +1,7 @@
 // Reads what a rig observed during one test.
 import json { Json }
 import ./evidence { Evaluation, Run }
-import ./plan { Mismatch, Plan, RigId, TestId, Vector, is_as_named }
+import ./plan { Mismatch, Plan, TestId, Vector, is_as_named }
 import ./verdict
 
 pub data Trace {
@@ -17,7 +17,7 @@ pub fn Trace.fits(self, plan: Plan) -> Bool {
   @evaluations.all(each => each.vector.fits(plan.decisions))
 }
 
-pub spec fn Trace.as_run(self, rig: RigId, test: TestId) -> Run {
+pub spec fn Trace.as_run(self, rig: Str, test: TestId) -> Run {
   Run { test, rig, build: @build, passed: @passed, evaluations: @evaluations }
 }
 
