@@ -5,6 +5,7 @@ part ending
 import json
 import ./evidence { Evidence, Run }
 import ./plan { Condition, Name, Plan, RigId, Test, TestId, could_show }
+import ./result_file { Label }
 import ./trace { Trace }
 
 pub type Status = waiting | running(RigId) | finished | dropped
@@ -22,6 +23,8 @@ pub data RigState {
 
 // A saved result may be of a rig or a test that has left the plan, so these are names.
 pub data Warning { rig: Text, test: Text, message: Text }
+
+pub data SecondVerdict {}
 
 pub type Campaign {
   pub readonly plan: Plan,
@@ -85,8 +88,8 @@ pub type Campaign {
     @evidence.runs[pair.earlier.run].test != @evidence.runs[pair.later.run].test
   }
   claim every method { identical(@plan, old @plan) }
-  // Rules 3 and 5: only the end of a run changes the runs, so no verdict is ever forgotten.
-  claim every method except [finish_run] { identical(@evidence, old @evidence) }
+  // Rules 3 and 5: only a new or a saved result changes the runs, so no verdict is ever forgotten.
+  claim every method except [finish_run, take_in] { identical(@evidence, old @evidence) }
   // Rule 8: nor is a warning, whatever becomes of its test.
   claim every method { keeps_all(@warnings, old @warnings) }
   // Rule 5: a rig is only taken to be in a setup once it has been configured.
@@ -96,7 +99,7 @@ pub type Campaign {
   // Rule 6: a rig gives up only when a job goes wrong, so no test is stranded without cause.
   claim every method except [finish_run, fail_job] { give_up_the_same(@rigs, old @rigs) }
   // Rule 6: a campaign can't go on forever.
-  claim every method except [forget_setup] { steps_left(self) < steps_left(old self) }
+  claim every method except [forget_setup, take_in] { steps_left(self) < steps_left(old self) }
 
 spec fn is_able(plan: Plan, rig: Int, state: RigState, test: Int) -> Bool {
   0 <= rig < plan.rigs.size
@@ -266,8 +269,7 @@ pub fn Campaign.finish_run(edit self, rig: RigId, trace: Trace) {
 
   :running(test) = @rigs[rig].activity else panic("the rig is running a test")
   if trace.build != @plan.build {
-    verb = if trace.passed { "ran" } else { "failed" }
-    @fail_job(rig, "it {verb} on the wrong build, {json.quote(trace.build)}")
+    @fail_job(rig, wrong_build_message(trace.passed, trace.build))
 
     // The setup's other tests would be wasted on this rig too.
     spec faulted = self
@@ -278,21 +280,85 @@ pub fn Campaign.finish_run(edit self, rig: RigId, trace: Trace) {
     return
   }
 
-  for warning in trace.warnings {
-    @warnings.push(warning_of(@plan, rig, test, "not evidence: {warning}"))
-  }
-
   @rigs[rig].activity = :idle
   @statuses[test] = :finished
-  @evidence.add(Run {
-    test,
-    rig: @plan.rigs[rig].name,
-    build: trace.build,
-    passed: trace.passed,
-    evaluations: trace.evaluations,
-  })
-
+  record(edit @evidence, edit @warnings, @plan, @plan.rigs[rig].name, test, trace)
   drop_redundant(edit @statuses, @plan.tests, @evidence)
+}
+
+// Counts a result that an earlier invocation saved. The plan may have changed since.
+pub fn Campaign.take_in(edit self, label: Label, output: [u8]) fails SecondVerdict {
+  require @is_idle() and label.plan_build == @plan.build
+
+  // Each invocation gives every rig a fresh chance.
+  claim identical(@rigs, old @rigs)
+
+  // Rules 9 and 10: a verdict is recorded for the test of its name, which so never runs again, with
+  // the evidence that its output gives today. No other result is recorded as a run.
+  claim if succeeds and label.build == @plan.build and @plan.test_named(label.test) is some(test) {
+    @evidence.runs
+      == old @evidence.runs + [
+        trace.parse_saved(output, @plan, test, label.passed, label.build).as_run(label.rig, test),
+      ]
+  } else {
+    @evidence.runs == old @evidence.runs
+  }
+
+  claim fails
+    == (label.build == @plan.build
+      and @plan.test_named(label.test) is some(test)
+      and (old @statuses)[test] is :finished)
+
+  // Rule 11: a failure is on record, whatever has become of its test and its rig.
+  claim if succeeds and not label.passed { @tells_of_failure(label.rig, label.test) }
+
+  if label.build != @plan.build {
+    message = wrong_build_message(label.passed, label.build)
+    return @warnings.push(Warning { rig: label.rig, test: label.test, message })
+  }
+
+  test = @plan.test_named(label.test) else {
+    message = "it failed, and is no longer in the plan"
+    if not label.passed {
+      @warnings.push(Warning { rig: label.rig, test: label.test, message })
+    }
+
+    return
+  }
+
+  if @statuses[test] is :finished { fail SecondVerdict {} }
+  var observed = trace.parse_saved(output, @plan, test, label.passed, label.build)
+  if label.cut_short is some(reason) { observed.note_cut_short(reason) }
+
+  @statuses[test] = :finished  // Even if it has been dropped: the rig time is spent.
+  record(edit @evidence, edit @warnings, @plan, label.rig, test, observed)
+  drop_redundant(edit @statuses, @plan.tests, @evidence)
+}
+
+fn wrong_build_message(passed: Bool, build: Str) -> Text {
+  verb = if passed { "ran" } else { "failed" }
+  "it {verb} on the wrong build, {json.quote(build)}"
+}
+
+fn record(
+  edit evidence: Evidence,
+  edit warnings: List<Warning>,
+  plan: Plan,
+  rig: Str,
+  test: TestId,
+  observed: Trace,
+) {
+  for warning in observed.warnings {
+    warnings.push(Warning { rig, test: plan.tests[test].name, message: "not evidence: {warning}" })
+  }
+
+  evidence.add(Run {
+    test,
+    rig,
+    build: observed.build,
+    passed: observed.passed,
+    evaluations: observed.evaluations,
+  })
 }
 
 // The rig has to be configured again before it runs another test.

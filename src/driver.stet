@@ -103,9 +103,8 @@ pub fn Driver.run(self, plan: Plan, rig: RigId, test: TestId) -> TestResult {
   TestResult { trace: observed, was_cut_short: false }
 }
 
-// The test may have failed only because it was stopped, so the report has to say that it was.
 fn cut_short(take failure: Trace, reason: Str) -> TestResult {
-  failure.warnings.push("the driver was cut short: {reason}")
+  failure.note_cut_short(reason)
   TestResult { trace: failure, was_cut_short: true }
 }
 

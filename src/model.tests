@@ -5,6 +5,7 @@ import ./campaign { Campaign }
 import ./partners { Prospects }
 import ./plan
 import ./report
+import ./result_file { Label }
 import ./scheduler
 import ./trace
 
@@ -85,6 +86,9 @@ fn values_of(bits: u8) -> Values {
   Values { a: (bits & 1) != 0, b: (bits & 2) != 0, c: (bits & 4) != 0 }
 }
 
+// A verdict as it would be saved, with the observations that it may give as evidence.
+data Saved { test: Size, label: Label, output: Text, seen: List<(Point, Bool)> }
+
 type Model {
   logics: Logics,
   benches: Benches,
@@ -94,6 +98,7 @@ type Model {
   judged: Set<Size> = Set(),
   lost_setups: Set<(Size, Setup)> = Set(),  // Each rig, and what it has failed to do.
   lost_tests: Set<(Size, Size)> = Set(),
+  saved: List<Saved> = [],
 }
 
 fn Model.decision_of(self, point: Point) -> Size { Int(point.decision) % @logics.size }
@@ -173,6 +178,17 @@ fn Model.check_end(self, campaign: Campaign) {
   expect report.render(campaign).starts_with("Build B7: {shown} of {3 * @logics.size} conditions")
   expect report.is_complete(campaign) == (shown == 3 * @logics.size)
   expect not campaign.is_stalled()
+
+  for each in @saved {
+    (test, rig) = (each.label.test, each.label.rig)
+    line = if each.test < @candidates.size {
+      "{test}: FAILED on {rig}"
+    } else {
+      "{test} on {rig}: it failed, and is no longer in the plan"
+    }
+
+    expect report.render(campaign).contains(line) == not each.label.passed
+  }
 }
 
 // Ends a rig's job in both the model and the campaign.
@@ -207,24 +223,53 @@ fn Model.run(edit self, rig: Size, test: Size, ending: Ending) -> Text {
     for point in observed { @counted.push((test, point)) }
   }
 
+  passed = ending is not :test_fails | :fails_and_is_cut_short
+  seen = observed.map(point => {
+    (
+      Point { ..point, decision: u8(@decision_of(point)) },
+      @outcome(point) != (ending is :contradicts),
+    )
+  })
+
   text = json.encode(TraceText {
     test: "T{test}",
     build: if ending is :wrong_build { "B6" } else { "B7" },
-    passed: ending is not :test_fails | :fails_and_is_cut_short,
-    evaluations: observed.map(point => Observation {
-      decision: "d{@decision_of(point)}",
+    passed,
+    evaluations: seen.map(((point, outcome)) => Observation {
+      decision: "d{point.decision}",
       values: values_of(point.bits),
-      outcome: @outcome(point) != (ending is :contradicts),
+      outcome,
     }),
   })
 
-  if ending is :fails_and_is_cut_short { text[..text.size - 5] } else { text }
+  output: Text = if ending is :fails_and_is_cut_short { text[..text.size - 5] } else { text }
+  if ending is not :wrong_build {
+    label = Label { test: "T{test}", rig: "r{rig}", passed, build: "B7", plan_build: "B7" }
+    @saved.push(Saved { test, label, output, seen })
+  }
+
+  output
+}
+
+// Takes the saved verdicts into both the model and the campaign.
+fn Model.carry_on(edit self, edit campaign: Campaign) {
+  for each in copy @saved {
+    campaign.take_in(each.label, each.output)
+    if each.test >= @candidates.size { continue }
+    @judged.add(each.test)
+    for (point, outcome) in each.seen {
+      if each.label.passed and point.decision < @logics.size and @outcome(point) == outcome {
+        @counted.push((each.test, point))
+      }
+    }
+  }
 }
 
 fn Model.play(edit self, steps: [Step]) {
   parsed = plan.parse(@plan_text())
   prospects = Prospects.new(parsed)
   var campaign = Campaign.new(parsed), jobs = 0
+  @carry_on(edit campaign)
   loop {
     // The scheduler's last resort is never needed.
     expect not campaign.is_stalled() or scheduler.preferred_move(campaign, prospects) is not none
@@ -261,6 +306,23 @@ test "so does one with any rigs, and with several decisions" (
   candidates: Candidates,
   steps: List<Step>,
 ) {
+  var model = model_of(logics, benches, candidates)
+  model.play(steps)
+}
+
+data Invocation { logics: Logics, benches: Benches, candidates: Candidates, steps: List<Step> }
+type Invocations = List<Invocation> where 2 <= it.size <= 3
+
+test "so does one that's carried on, however its plan has changed" (invocations: Invocations) {
+  var saved = List<Saved>()
+  for each in invocations {
+    var model = Model { ..model_of(each.logics, each.benches, each.candidates), saved }
+    model.play(each.steps)
+    saved = model.saved
+  }
+}
+
+fn model_of(logics: Logics, benches: Benches, candidates: Candidates) -> Model {
   var model = Model { logics, benches, candidates }
 
   // A plan is refused if no rig has some test's setup.
@@ -270,5 +332,5 @@ test "so does one with any rigs, and with several decisions" (
     }
   }
 
-  model.play(steps)
+  model
 }

@@ -21,6 +21,10 @@ pub type Plan {
   pub readonly tests: List<Test>,
 }
   claim has_right_ids(@decision_ids, @decisions)
+  // A saved result knows its test by name.
+  claim every later, test in @tests {
+    every earlier in 0..later { @tests[earlier].name != test.name }
+  }
   claim every test in @tests {
     every vector in test.predictions { vector.fits(@decisions) }
   }
@@ -248,6 +252,13 @@ pub fn Decision.ordered_values(self, named: Map<Text, Bool?>) -> List<Bool> {
     some(some(value)) = named.get(name) else fail Mismatch.missing(name)
     value
   })
+}
+
+pub fn Plan.test_named(self, name: Str) -> TestId? {
+  claim every id, test in @tests { (test.name == name) == (result == id) }
+  claim if result is some(id) { id < @tests.size }
+
+  @tests.find_where(test => test.name == name)
 }
 
 pub spec fn Plan.has_condition(self, condition: Condition) -> Bool {

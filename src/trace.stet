@@ -17,6 +17,11 @@ pub fn Trace.fits(self, plan: Plan) -> Bool {
   @evaluations.all(each => each.vector.fits(plan.decisions))
 }
 
+// The test may have failed only because it was stopped, so the report has to say that it was.
+pub fn Trace.note_cut_short(edit self, reason: Str) {
+  @warnings.push("the driver was cut short: {reason}")
+}
+
 pub spec fn Trace.as_run(self, rig: Str, test: TestId) -> Run {
   Run { test, rig, build: @build, passed: @passed, evaluations: @evaluations }
 }
@@ -66,6 +71,29 @@ pub fn parse(source: [u8], plan: Plan, test: TestId) -> Trace {
     build = verdict.failed_build(source, expected(plan, test)) else fail invalid
     bare_failure(build, invalid.message)
   }
+}
+
+// Reads output whose verdict and build were found earlier, perhaps under other decisions. They
+// aren't looked for again, since that depends on whether a condition is named `passed`.
+pub fn parse_saved(source: [u8], plan: Plan, test: TestId, passed: Bool, build: Str) -> Trace {
+  require test < plan.tests.size
+  claim never panics except ["deep recursion"]
+  claim result.fits(plan)
+
+  // Rule 10: the verdict stands, and the evidence is what this output would give if it were new.
+  claim result.passed == passed and result.build == build
+  claim if parse(source, plan, test) returns now and now.passed == passed and now.build == build {
+    result == now
+  } else {
+    result.evaluations.is_empty()
+  }
+
+  found = resolve_all(decode(source), plan, test) catch invalid {
+    return Trace { build, passed, evaluations: [], warnings: [invalid.message] }
+  }
+
+  if found.passed == passed and found.build == build { return found }
+  Trace { build, passed, evaluations: [], warnings: ["the trace doesn't have its saved verdict"] }
 }
 
 fn bare_failure(build: Str, warning: Str) -> Trace {
