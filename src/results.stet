@@ -1,0 +1,78 @@
+// The folder of saved results. Each is a file of its own, numbered from 1, which appears whole or
+// not at all and is never written again.
+import io
+import json
+import ./campaign { Campaign }
+import ./result_file { Label }
+
+// `found` is how many results it had when it was opened.
+pub type Folder { path: Path, lock: io.Lock, pub readonly found: Size }
+
+pub data Refusal { message: Text }
+
+// Takes every saved result into the campaign, and keeps other invocations out of the folder.
+pub fn open(path: Path, edit campaign: Campaign) -> Folder fails Refusal | io.Error {
+  require campaign.is_idle()
+  claim identical(campaign.plan, old campaign.plan) and identical(campaign.rigs, old campaign.rigs)
+
+  io.make_folders(path)
+  lock = io.lock("{path}/", 0s) catch io.Error { reason: :busy, .. } {
+    fail Refusal { message: "{path}: another mcdc is using this folder" }
+  }
+
+  // If one is missing, it may have been a failure, so reading it has to fail.
+  found = io.list_names(path).count(name => is_result(name))
+  for number in 1..=found { take_in(edit campaign, path, number) }
+
+  check_writable(path)
+  Folder { path, lock, found }
+}
+
+fn take_in(edit campaign: Campaign, folder: Path, number: Size) {
+  path = file_path(folder, number)
+  contents = io.read(path) catch io.Error { reason: :missing, .. } {
+    fail damage(path, "it's missing, though there are later ones")
+  }
+
+  (label, output) = result_file.decode(number, contents) catch e { fail damage(path, e.reason) }
+  if label.plan_build != campaign.plan.build {
+    (saved, planned) = (json.quote(label.plan_build), json.quote(campaign.plan.build))
+    fail Refusal {
+      message: "{folder} has results for build {saved}, but the plan is for {planned}",
+    }
+  }
+
+  campaign.take_in(label, output) catch _ {
+    fail damage(path, "it's a second verdict for {label.test}")
+  }
+}
+
+fn damage(path: Path, reason: Str) -> Refusal {
+  Refusal { message: "{path}: this saved result is damaged: {reason}" }
+}
+
+// This also syncs the folder, which a run that was killed at the end of a save may not have done.
+fn check_writable(folder: Path) {
+  probe: Path = "{folder}/.mcdc-write-check"
+  io.save(probe, "mcdc can write here\n")
+  io.remove(probe)
+}
+
+// Saves the result that follows number `last`, and returns its own number once it's safely on disk.
+pub fn Folder.save(self, last: Size, label: Label, output: [u8]) -> Size {
+  // A save that failed at its last step may have left its result.
+  var number = last + 1
+  while io.exists(file_path(@path, number)) { number += 1 }
+
+  io.save_new(file_path(@path, number), result_file.encode(number, label, output))
+  number
+}
+
+fn file_path(folder: Path, number: Size) -> Path { "{folder}/{file_name(number)}" }
+
+fn file_name(number: Int) -> Text { "result-{number.zero_pad(6)}.mcdc" }
+
+fn is_result(name: Str) -> Bool {
+  number = name.trim_prefix("result-").trim_suffix(".mcdc").to_int() else return false
+  number >= 1 and name == file_name(number)
+}
