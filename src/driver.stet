@@ -9,8 +9,11 @@ import ./trace { Trace }
 
 pub data Driver { program: Setting, timeout: Duration }
 
-// A driver that was cut short may have left its rig in any state.
-pub data TestResult { trace: Trace, was_cut_short: Bool }
+pub data TestResult {
+  trace: Trace,
+  output: List<u8>,         // All that the driver printed.
+  cut_short: Text? = none,  // Why it didn't end by itself, which may leave its rig in any state.
+}
 
 // The rig didn't do its job, so nothing is known about the test.
 pub data Fault { message: Text }
@@ -76,6 +79,12 @@ pub fn Driver.run(self, plan: Plan, rig: RigId, test: TestId) -> TestResult {
     }
   }
 
+  // What's saved for an auditor is what the driver printed.
+  claim if succeeds {
+    (every exec.run(_, _, _, _, _, _) returned ended { result.output == ended.unchecked_output })
+      and every exec.run(_, _, _, _, _, _) failed e { result.output == e.result.unchecked_output }
+  }
+
   claim exec.run.calls.size == 1
 
   command: Command =
@@ -88,24 +97,25 @@ pub fn Driver.run(self, plan: Plan, rig: RigId, test: TestId) -> TestResult {
     }
 
     fault = Fault { message: "couldn't run: {reason}" }
-    return cut_short(failed_trace(e.result, plan, test) else fail fault, reason)
+    observed = failed_trace(e.result, plan, test) else fail fault
+    return cut_short(observed, e.result.unchecked_output, reason)
   }
 
   output = ended.output_if_ok() else {
     reason = "it ended with code {ended.code()}"
     fault = Fault { message: "couldn't run: {reason}" }
     observed = failed_trace(ended, plan, test) else fail fault
-    if ended.status is not :exited(_) { return cut_short(observed, reason) }
-    return TestResult { trace: observed, was_cut_short: false }
+    if ended.status is not :exited(_) { return cut_short(observed, ended.unchecked_output, reason) }
+    return TestResult { trace: observed, output: ended.unchecked_output }
   }
 
   observed = trace.parse(output, plan, test) catch e { fail Fault { message: e.message } }
-  TestResult { trace: observed, was_cut_short: false }
+  TestResult { trace: observed, output: ended.unchecked_output }
 }
 
-fn cut_short(take failure: Trace, reason: Str) -> TestResult {
+fn cut_short(take failure: Trace, take output: List<u8>, reason: Str) -> TestResult {
   failure.note_cut_short(reason)
-  TestResult { trace: failure, was_cut_short: true }
+  TestResult { trace: failure, output, cut_short: reason }
 }
 
 // A harness may exit with an error, or hang, after it has said that its test failed. If that were

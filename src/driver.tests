@@ -34,7 +34,7 @@ test "a run returns its trace" {
 
 test "a test's failure is believed whatever the exit code" {
   ended = run_with(printing(false, each(0, 1)))
-  expect not ended.trace.passed and not ended.was_cut_short
+  expect not ended.trace.passed and ended.cut_short is none
 }
 
 test "a pass isn't believed if the driver fails" {
@@ -55,11 +55,18 @@ test "a driver that hangs is stopped" {
 
 test "a test's failure is believed even if the driver then hangs" {
   ended = run_with(Script { steps: printing(false, 0).steps + [:sleep(2h)] })
-  expect not ended.trace.passed and ended.was_cut_short
+  expect not ended.trace.passed and ended.cut_short == "it timed out"
 }
 
 test "a failure with no evaluations is believed however the driver ends" {
   steps = Script { steps: [:stdout(`{"test":"T0","build":"B7","passed":false}`)] }.steps
   script = each(Script { steps }, Script { steps, code: 1 }, Script { steps: steps + [:sleep(2h)] })
   expect not run_with(script).trace.passed
+}
+
+test "a result has all that the driver printed, however it ends" {
+  output = "booting\r\n{trace_text("T0", "T=T", passed: false)}\n\n"
+  steps = Script { steps: [:stdout(output)] }.steps
+  script = each(Script { steps }, Script { steps, code: 1 }, Script { steps: steps + [:sleep(2h)] })
+  expect run_with(script).output == output.bytes
 }

@@ -74,7 +74,7 @@ fn Dispatcher.end_job(edit self, rig: RigId, ending: JobResult) {
   claim keeps_all(@campaign.warnings, old @campaign.warnings)
 
   // Rule 5: a rig that may have been left in any state has to be configured again.
-  claim if ending is :fault(_) | :traced(TestResult { was_cut_short: true, .. }) {
+  claim if ending is :fault(_) | :traced(TestResult { cut_short: some(_), .. }) {
     @campaign.rigs[rig].setup is none
   }
 
@@ -82,7 +82,7 @@ fn Dispatcher.end_job(edit self, rig: RigId, ending: JobResult) {
     :configured => @campaign.finish_configuring(rig)
     :traced(ended) => {
       @campaign.finish_run(rig, ended.trace)
-      if ended.was_cut_short { @campaign.forget_setup(rig) }
+      if ended.cut_short is not none { @campaign.forget_setup(rig) }
     }
     :fault(message) => @campaign.fail_job(rig, message)
   }
