@@ -99,7 +99,9 @@ pub type Campaign {
   // Rule 6: a rig gives up only when a job goes wrong, so no test is stranded without cause.
   claim every method except [finish_run, fail_job] { give_up_the_same(@rigs, old @rigs) }
   // Rule 6: a campaign can't go on forever.
-  claim every method except [forget_setup, take_in] { steps_left(self) < steps_left(old self) }
+  claim every method except [forget_setup, take_in, withdraw_job] {
+    steps_left(self) < steps_left(old self)
+  }
 
 spec fn is_able(plan: Plan, rig: Int, state: RigState, test: Int) -> Bool {
   0 <= rig < plan.rigs.size
@@ -368,6 +370,15 @@ pub fn Campaign.forget_setup(edit self, rig: RigId) {
   claim steps_left(self) == steps_left(old self)
 
   @rigs[rig].setup = none
+}
+
+// Takes back any job that the rig has been given. It mustn't have begun.
+pub fn Campaign.withdraw_job(edit self, rig: RigId) {
+  claim @rigs[rig].activity is :idle
+
+  if @rigs[rig].activity is :running(test) { @statuses[test] = :waiting }
+  @rigs[rig].activity = :idle
+  drop_redundant(edit @statuses, @plan.tests, @evidence)
 }
 
 // Records that a rig couldn't do its job. The test then waits for another rig.

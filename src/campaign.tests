@@ -142,3 +142,14 @@ test "output that disagrees with its saved verdict isn't evidence" {
   campaign.take_in(saved("T0"), output)
   expect campaign.evidence.runs[0].passed and campaign.evidence.runs[0].evaluations.is_empty()
 }
+
+test "a test whose job is withdrawn waits again, unless it has become redundant" {
+  var campaign = two_rigs(["T0 air TT", "T1 air FT", "T2 air FT"])
+  begin_test(edit campaign, 0, 2)
+  is_needed = each(true, false)
+  run_test(edit campaign, 1, 0, "TT=T")
+  run_test(edit campaign, 1, 1, "FT=F", passed: not is_needed)
+  campaign.withdraw_job(0)
+  expect campaign.is_idle() and campaign.warnings.is_empty()
+  expect campaign.statuses[2] == if is_needed { :waiting } else { :dropped }
+}
