@@ -1,12 +1,14 @@
-// mcdc PLAN --driver PROGRAM [--timeout TIME]
+// mcdc PLAN --driver PROGRAM [--timeout TIME] [--results DIR]
 import cli
 import exec
 import io
 import sockets
 import system
+import ./campaign { Campaign }
 import ./driver { Driver }
 import ./plan
 import ./report
+import ./results { Folder }
 import ./runner
 
 // Runs tests on rigs until every condition has been shown to change its decision's outcome.
@@ -14,12 +16,16 @@ data Options {
   plan: cli.File,       // the decisions, rigs and candidate tests, as JSON
   driver: cli.Setting,  // the program that configures a rig and runs a test on it
   timeout: Timeout?,    // stop a driver that takes longer than this, such as 90m
+  results: cli.File?,   // save the results in this folder, and carry on from those that it has
 }
 
 type Timeout = Duration where it > 0s, "must be more than 0s"
 
 Options is cli.Cli {
-  plan as "PLAN", driver as "--driver PROGRAM", timeout as "--timeout TIME"
+  plan as "PLAN",
+  driver as "--driver PROGRAM",
+  timeout as "--timeout TIME",
+  results as "--results DIR"
 }
 
 table Exit     | code: u8 {
@@ -27,6 +33,7 @@ table Exit     | code: u8 {
   some_lacking | 1
   not_started  | 2
   report_lost  | 3
+  not_saved    | 4
 }
 
 claim never uses programs except [exec.run, exec.check_exists]
@@ -43,22 +50,25 @@ fn give_up(exit: Exit, message: Str) -> u8 {
 
 fn main() -> u8 {
   claim cli.read<Options>(_, _, _, _, _) called
-  claim before runner.run_campaign(given, _) {
-    any plan.parse(_) returned parsed { identical(parsed, given) }
+  claim before runner.run_campaign(given, _, _) {
+    any plan.parse(_) returned parsed { identical(parsed, given.plan) }
   }
 
   // The report and the exit code are both those of the campaign that was run.
   claim before io.write_stdout(text) {
-    any runner.run_campaign(_, _) returned campaign { text == report.render(campaign).bytes }
+    any runner.run_campaign(_, _, _) returned outcome {
+      text == report.render(outcome.campaign).bytes
+    }
   }
 
   claim if cli.read<Options>(_, _, _, _, _) returned _ and runner.run_campaign never called {
     result == 2
   }
 
-  claim every runner.run_campaign(_, _) returned campaign {
+  claim every runner.run_campaign(_, _, _) returned outcome {
     if io.write_stdout returned _ {
-      result == if report.is_complete(campaign) { 0 } else { 1 }
+      result
+        == if outcome.is_halted { 4 } else if report.is_complete(outcome.campaign) { 0 } else { 1 }
     } else {
       result == 3
     }
@@ -73,17 +83,31 @@ fn main() -> u8 {
   rig_driver = Driver { program: options.driver.setting(), timeout: options.timeout else forever }
   rig_driver.check_exists() catch e { return give_up(:not_started, "the driver can't be run: {e}") }
 
+  var campaign = Campaign.new(parsed), folder: Folder? = none
+  if options.results is some(given) {
+    opened = results.open(given.path(), edit campaign) catch e {
+      return match e {
+        results.Refusal(refusal) => give_up(:not_started, refusal.message)
+        io.Error(reason) => give_up(:not_started, "the results folder can't be used: {reason}")
+      }
+    }
+
+    io.print_error("mcdc: took in {opened.found.with_noun("saved result", "saved results")}")
+    folder = opened
+  }
+
   // Rig time is scarce, so what has been shown is reported even if the campaign is interrupted.
-  (campaign, received) = sockets.until_signal(
+  (outcome, received) = sockets.until_signal(
     [:int, :term, :hup],
     driver.stop_grace + 20s,
-    () => runner.run_campaign(parsed, rig_driver),
+    () => runner.run_campaign(campaign, rig_driver, folder),
   )
 
-  io.write_stdout(report.render(campaign)) catch e {
+  io.write_stdout(report.render(outcome.campaign)) catch e {
     return give_up(:report_lost, "the report is incomplete: {e}")
   }
 
+  if outcome.is_halted { return Exit.not_saved.code }
   if received is some(signal) { Signals.exit_with_signal(signal) }
-  if report.is_complete(campaign) { Exit.all_shown.code } else { Exit.some_lacking.code }
+  if report.is_complete(outcome.campaign) { Exit.all_shown.code } else { Exit.some_lacking.code }
 }

@@ -1,6 +1,8 @@
 // These tests run the real main on a simulated machine, against a fake driver and its rigs.
 import tasks
-import server/scenarios { CommandResult, run_command, start_command, wait, write_file }
+import server/scenarios {
+  CommandResult, read_file, run_command, set_disk_fault, start_command, wait, write_file,
+}
 import ./samples { plan_text, trace_text }
 
 shared port Rigs = FakeRigs {
@@ -8,6 +10,7 @@ shared port Rigs = FakeRigs {
   set_build,
   set_reply,
   hang,
+  delay,
   is_hung,
   begin,
   end,
@@ -21,6 +24,7 @@ type FakeRigs {
   builds: Map<Text, Text> = Map(),
   replies: Map<Text, Text> = Map(),
   hung: Set<Text> = Set(),
+  delays: Map<Text, Duration> = Map(),
   setups: Map<Text, Text> = Map(),
   busy: Map<Text, Text> = Map(),
   started: List<Text> = [],
@@ -36,6 +40,8 @@ fn FakeRigs.set_build(edit self, rig: Str, build: Str) { @builds[rig] = build }
 fn FakeRigs.set_reply(edit self, rig: Str, test: Str, text: Str) { @replies["{rig} {test}"] = text }
 
 fn FakeRigs.hang(edit self, job: Str) { @hung.add(job) }
+
+fn FakeRigs.delay(edit self, job: Str, time: Duration) { @delays[job] = time }
 
 fn FakeRigs.is_hung(self, job: Str) -> Bool { @hung.has(job) }
 
@@ -55,7 +61,7 @@ fn FakeRigs.begin(edit self, verb: Str, rig: Str, subject: Str) -> Duration {
 
   if @hung.has(job) { return 100h }
   @busy[rig] = subject
-  if verb == "run" { 1m } else { 10m }
+  @delays.get(job) else if verb == "run" { 1m } else { 10m }
 }
 
 fn FakeRigs.end(edit self, rig: Str) { @busy.swap_remove(rig) }
@@ -442,5 +448,110 @@ test "however drivers end, each verdict is final and the report agrees with the 
     expect ended.stdout.starts_with("Build B7: {shown} of 2 conditions shown")
     expect ended.exit_code == if shown == 2 { 0 } else { 1 }
     expect not ended.stdout.contains("still waiting") and not ended.stdout.contains("interrupted")
+  })
+}
+
+const saving = "{command} --results saved"
+
+fn saved_result(number: Int) -> Text? { read_file("saved/result-{number.zero_pad(6)}.mcdc") }
+
+test "a second invocation carries on from the saved results, and runs nothing again"
+    with scenarios {
+  with_lab(["r0 air ice", "r1 sea"], () => {
+    Rigs.set_trace("sea1", "TF=F", false)
+    first = run_command(saving)
+    expect first.exit_code == 0 and first.stdout.contains("sea1: FAILED on r1")
+    expect saved_result(1) is some(text) and text.ends_with("}\n{Rigs.reply("r0", "air1")}\n")
+    jobs = Rigs.jobs()
+    expect run_command(saving)
+      == CommandResult { ..first, stderr: "mcdc: took in 4 saved results\n" }
+    expect Rigs.jobs() == jobs
+  })
+}
+
+test "a failure that's printed before Ctrl-C stops its driver is saved" with scenarios {
+  with_lab(["r0 air sea ice"], () => {
+    Rigs.set_trace("air1", "TT=T", false)
+    Rigs.hang("after air1")
+    process = start_command(saving)
+    wait(1h)
+    process.signal(:int)
+    expect process.wait_for_exit(1m) == 130
+    warning = process.stdout().lines().last() else panic("there's a report")
+    expect warning.starts_with("  air1 on r0: not evidence: the driver was cut short: ")
+
+    report = run_command(saving).stdout
+    expect report.contains("air1: FAILED on r0") and report.ends_with("Warnings\n{warning}\n")
+    expect Rigs.jobs().count(job => job.ends_with("air1")) == 1
+  })
+}
+
+test "a second mcdc is refused the folder, until the first is killed" with scenarios {
+  with_lab(["r0 air sea ice"], () => {
+    process = start_command(saving)
+    wait(11m + 30s)
+    jobs = Rigs.jobs()
+    expect run_command(saving)
+      == CommandResult { exit_code: 2, stderr: "mcdc: saved: another mcdc is using this folder\n" }
+    expect Rigs.jobs() == jobs
+
+    process.signal(:kill)
+    wait(1h)
+    Rigs.end("r0")
+    ended = run_command(saving)
+    expect ended.exit_code == 0 and ended.stderr.starts_with("mcdc: took in 1 saved result\n")
+  })
+}
+
+test "no rig is touched if a result is damaged, or the folder can't be written" with scenarios {
+  with_lab(["r0 air sea ice"], () => {
+    is_damaged = each(true, false)
+    if is_damaged { write_file("saved/result-000001.mcdc", "") } else { set_disk_fault(:full) }
+    ended = run_command(saving)
+    expect ended.exit_code == 2 and ended.stdout.is_empty() and Rigs.jobs().is_empty()
+    expect ended.stderr.contains(
+      if is_damaged { "saved/result-000001.mcdc" } else { "can't be used" }
+    )
+  })
+}
+
+test "if a result can't be saved, the jobs under way end and no more start" with scenarios {
+  with_lab(["r0 air", "r1 sea", "r2 ice"], () => {
+    tests: [Str] = ["air1 air TTT", "air2 air FTT", "sea1 sea TFT", "ice1 ice TTF"]
+    write_file("plan.json", plan_text("a and b and c", ["r0 air", "r1 sea", "r2 ice"], tests))
+    Rigs.set_trace("air1", "TTT=T", true)
+    Rigs.set_trace("sea1", "TFT=F", false)
+    Rigs.hang("after sea1")
+    Rigs.delay("configure r2 ice", 12m)
+    process = start_command("{saving} --timeout 15m")
+    wait(5m)
+    set_disk_fault(:full)
+    wait(10m)
+    set_disk_fault(:ok)
+    expect process.wait_for_exit(1h) == 4
+    expect process.stderr().contains("mcdc: the result of air1 on r0 can't be saved")
+    expect process.stdout().contains("""
+      Tests
+        air1: passed on r0
+        air2: still waiting
+        sea1: FAILED on r1
+        ice1: still waiting
+
+      """)
+    expect Rigs.jobs()[3..].sorted() == ["run r0 air1", "run r1 sea1"]
+    expect saved_result(1) is some(text) and text.contains("sea1") and saved_result(2) is none
+  })
+}
+
+test "Ctrl-C doesn't hide that a result couldn't be saved" with scenarios {
+  with_lab(["r0 air sea ice"], () => {
+    Rigs.set_trace("air1", "TT=T", false)
+    Rigs.hang("after air1")
+    process = start_command(saving)
+    wait(1h)
+    set_disk_fault(:full)
+    process.signal(:int)
+    expect process.wait_for_exit(1m) == 4
+    expect process.stdout().contains("air1: FAILED on r0")
   })
 }

@@ -1,21 +1,47 @@
 // Runs a campaign with a task for each rig. The tasks share the campaign through one port, whose
 // methods don't wait, so a job's result and the jobs that follow from it are a single step.
 import io
+import semaphore { Semaphore }
 import tasks
 import ./campaign { Campaign, keeps_all, steps_left }
 import ./driver { Driver, TestResult }
 import ./partners { Prospects }
 import ./plan { Plan, RigId, TestId }
+import ./result_file { Label }
+import ./results { Folder }
 import ./scheduler
 
 type Job = configure(TestId) | run(TestId)
 type JobResult = configured | traced(TestResult) | fault(Text)
 
-type Dispatcher { campaign: Campaign, prospects: Prospects }
+// A campaign is halted once a result couldn't be saved.
+pub data Outcome { campaign: Campaign, is_halted: Bool }
+
+type Dispatcher {
+  campaign: Campaign,
+  prospects: Prospects,
+  last_saved: Size,
+  is_halted: Bool = false,
+}
   claim @prospects.fits(@campaign.plan)
+  claim every method {
+    if old @is_halted { @is_halted }
+  }
 
 // allow(slow-guard): `end_job` makes one pass over a trace that has just been parsed.
-shared port Lab = Dispatcher { job_for, is_over, end_job, snapshot }
+shared port Lab = Dispatcher {
+  job_for,
+  is_over,
+  take_job,
+  end_job,
+  last_saved_number,
+  note_saved,
+  halt,
+  snapshot,
+}
+
+// Results are saved one at a time, so that they're numbered in the order in which they count.
+shared port SaveTurn = Semaphore
 
 const jobs_changed = tasks.Notify.new()
 
@@ -35,6 +61,22 @@ fn Dispatcher.job_for(self, rig: RigId) -> Job? {
 
 fn Dispatcher.is_over(self) -> Bool { @campaign.is_idle() }
 
+// Returns the job that the rig is to begin now.
+fn Dispatcher.take_job(edit self, rig: RigId) -> Job? {
+  claim if @is_halted {
+    result is none
+  } else {
+    result == @job_for(rig) and identical(self, old self)
+  }
+
+  if @is_halted {
+    @campaign.withdraw_job(rig)
+    jobs_changed.wake_all()
+  }
+
+  @job_for(rig)
+}
+
 // Whether the rig has a job, and this is a way in which that job can end.
 fn Dispatcher.is_awaited(self, rig: RigId, ending: JobResult) -> Bool {
   activity = @campaign.rigs.get(rig)?.activity else return false
@@ -53,7 +95,7 @@ fn Dispatcher.end_job(edit self, rig: RigId, ending: JobResult) {
 
   // Rule 6: only so many jobs can end, and the rigs aren't left idle with work that they could do.
   claim steps_left(@campaign) < steps_left(old @campaign)
-  claim not @campaign.is_stalled()
+  claim @is_halted == old @is_halted and (@is_halted or not @campaign.is_stalled())
 
   // Rules 2 and 3: a trace from the plan's build is recorded for the rig's test, and nothing else
   // is.
@@ -87,24 +129,31 @@ fn Dispatcher.end_job(edit self, rig: RigId, ending: JobResult) {
     :fault(message) => @campaign.fail_job(rig, message)
   }
 
-  scheduler.assign_jobs(edit @campaign, @prospects)
+  if not @is_halted { scheduler.assign_jobs(edit @campaign, @prospects) }
   jobs_changed.wake_all()
 }
 
-fn Dispatcher.snapshot(self) -> Campaign { @campaign }
+fn Dispatcher.last_saved_number(self) -> Size { @last_saved }
+
+fn Dispatcher.note_saved(edit self, number: Size) { @last_saved = number }
+
+fn Dispatcher.halt(edit self) { @is_halted = true }
+
+fn Dispatcher.snapshot(self) -> Outcome { Outcome { campaign: @campaign, is_halted: @is_halted } }
 
 // Returns the campaign once no rig has anything left to do, or as it stands if this is canceled.
-pub fn run_campaign(plan: Plan, driver: Driver) -> Campaign {
+pub fn run_campaign(take campaign: Campaign, driver: Driver, folder: Folder?) -> Outcome {
+  plan = copy campaign.plan
   prospects = Prospects.new(plan)
-  var campaign = Campaign.new(plan)
   scheduler.assign_jobs(edit campaign, prospects)
-  with Lab = Dispatcher { campaign, prospects } {
-    tasks.each_index(plan.rigs.size, rig => serve_rig(plan, driver, rig))
+  last_saved = folder?.found else 0
+  with Lab = Dispatcher { campaign, prospects, last_saved }, SaveTurn = Semaphore.new(1) {
+    tasks.each_index(plan.rigs.size, rig => serve_rig(plan, driver, folder, rig))
     Lab.snapshot()
   }
 }
 
-fn serve_rig(plan: Plan, driver: Driver, rig: RigId) {
+fn serve_rig(plan: Plan, driver: Driver, folder: Folder?, rig: RigId) {
   // Rule 5: the rig does just the job that it was last given, and reports how that one ended.
   claim before do_job(_, _, used, job) {
     used == rig and last next_job(asked) returned given and asked == rig and given == job
@@ -121,14 +170,54 @@ fn serve_rig(plan: Plan, driver: Driver, rig: RigId) {
       JobResult.fault(fault.message)
     }
 
-    Lab.end_job(rig, ending)
+    if folder is some(saving_to)
+        and job is :run(test)
+        and ending is :traced(ended)
+        and (ended.trace.build == plan.build or not ended.trace.passed) {
+      in_turn(() => {
+        save(saving_to, label_of(plan, rig, test, ended), ended.output)
+        Lab.end_job(rig, ending)
+      })
+    } else {
+      Lab.end_job(rig, ending)
+    }
   }
+}
+
+// This goes ahead even after Ctrl-C, since a driver that's being stopped may print a failure.
+fn in_turn(step: fn()) {
+  tasks.uncanceled(forever, () => semaphore.with_permit(SaveTurn, () => step())) catch _ {
+    panic("nothing cancels this wait")
+  }
+}
+
+fn label_of(plan: Plan, rig: RigId, test: TestId, ended: TestResult) -> Label {
+  Label {
+    test: plan.tests[test].name,
+    rig: plan.rigs[rig].name,
+    passed: ended.trace.passed,
+    build: ended.trace.build,
+    plan_build: plan.build,
+    cut_short: ended.cut_short,
+  }
+}
+
+fn save(folder: Folder, label: Label, output: [u8]) {
+  number = folder.save(Lab.last_saved_number(), label, output) catch e {
+    Lab.halt()
+    return io.print_error(
+      "mcdc: the result of {label.test} on {label.rig} can't be saved, so no more jobs will start: {e}"
+    )
+  }
+
+  Lab.note_saved(number)
 }
 
 // An idle rig waits for as long as any other is busy, since that one's result may give it work.
 fn next_job(rig: RigId) -> Job? {
   _ = jobs_changed.wait_until(forever, () => Lab.job_for(rig) is not none or Lab.is_over())
-  if tasks.is_canceled() { none } else { Lab.job_for(rig) }
+  job = Lab.take_job(rig)
+  if tasks.is_canceled() { none } else { job }
 }
 
 fn do_job(plan: Plan, driver: Driver, rig: RigId, job: Job) -> JobResult {
