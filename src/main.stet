@@ -68,7 +68,13 @@ fn main() -> u8 {
   claim every runner.run_campaign(_, _, _) returned outcome {
     if io.write_stdout returned _ {
       result
-        == if outcome.is_halted { 4 } else if report.is_complete(outcome.campaign) { 0 } else { 1 }
+        == if outcome.has_unsaved {
+          4
+        } else if report.is_complete(outcome.campaign) {
+          0
+        } else {
+          1
+        }
     } else {
       result == 3
     }
@@ -107,7 +113,7 @@ fn main() -> u8 {
     return give_up(:report_lost, "the report is incomplete: {e}")
   }
 
-  if outcome.is_halted { return Exit.not_saved.code }
+  if outcome.has_unsaved { return Exit.not_saved.code }
   if received is some(signal) { Signals.exit_with_signal(signal) }
   if report.is_complete(outcome.campaign) { Exit.all_shown.code } else { Exit.some_lacking.code }
 }

@@ -1,7 +1,8 @@
 // These tests run the real main on a simulated machine, against a fake driver and its rigs.
 import tasks
 import server/scenarios {
-  CommandResult, read_file, run_command, set_disk_fault, start_command, wait, write_file,
+  CommandResult, power_loss, read_file, run_command, set_disk_fault, start_command, wait,
+  write_file,
 }
 import ./samples { plan_text, trace_text }
 
@@ -12,6 +13,7 @@ shared port Rigs = FakeRigs {
   hang,
   delay,
   is_hung,
+  allow_kills,
   begin,
   end,
   reply,
@@ -27,6 +29,7 @@ type FakeRigs {
   delays: Map<Text, Duration> = Map(),
   setups: Map<Text, Text> = Map(),
   busy: Map<Text, Text> = Map(),
+  are_kills_allowed: Bool = false,
   started: List<Text> = [],
 }
 
@@ -42,6 +45,9 @@ fn FakeRigs.set_reply(edit self, rig: Str, test: Str, text: Str) { @replies["{ri
 fn FakeRigs.hang(edit self, job: Str) { @hung.add(job) }
 
 fn FakeRigs.delay(edit self, job: Str, time: Duration) { @delays[job] = time }
+
+// A driver that's killed never says that its job has ended, so no rig is then known to be busy.
+fn FakeRigs.allow_kills(edit self) { @are_kills_allowed = true }
 
 fn FakeRigs.is_hung(self, job: Str) -> Bool { @hung.has(job) }
 
@@ -60,7 +66,7 @@ fn FakeRigs.begin(edit self, verb: Str, rig: Str, subject: Str) -> Duration {
   }
 
   if @hung.has(job) { return 100h }
-  @busy[rig] = subject
+  if not @are_kills_allowed { @busy[rig] = subject }
   @delays.get(job) else if verb == "run" { 1m } else { 10m }
 }
 
@@ -488,6 +494,7 @@ test "a failure that's printed before Ctrl-C stops its driver is saved" with sce
 
 test "a second mcdc is refused the folder, until the first is killed" with scenarios {
   with_lab(["r0 air sea ice"], () => {
+    Rigs.allow_kills()
     process = start_command(saving)
     wait(11m + 30s)
     jobs = Rigs.jobs()
@@ -497,7 +504,6 @@ test "a second mcdc is refused the folder, until the first is killed" with scena
 
     process.signal(:kill)
     wait(1h)
-    Rigs.end("r0")
     ended = run_command(saving)
     expect ended.exit_code == 0 and ended.stderr.starts_with("mcdc: took in 1 saved result\n")
   })
@@ -553,5 +559,97 @@ test "Ctrl-C doesn't hide that a result couldn't be saved" with scenarios {
     process.signal(:int)
     expect process.wait_for_exit(1m) == 4
     expect process.stdout().contains("air1: FAILED on r0")
+  })
+}
+
+test "Ctrl-C during a save waits for it, and calls no test interrupted that hadn't begun"
+    with scenarios {
+  with_lab(["r0 air sea ice"], () => {
+    process = start_command(saving)
+    wait(5m)
+    set_disk_fault(:slow(4s))
+    wait(6m + 2s)
+    process.signal(:int)
+    expect process.wait_for_exit(1m) == 130
+    expect process.stdout().contains("  air1: passed on r0\n  air2: still waiting\n")
+    expect saved_result(1) is not none and Rigs.jobs() == ["configure r0 air", "run r0 air1"]
+  })
+}
+
+test "results that come in at once are taken in in the order in which they counted" with scenarios {
+  with_lab(["r0 air", "r1 air", "r2 sea", "r3 ice"], () => {
+    first = simulate(only: [], () => run_command(saving))
+    expect first.exit_code == 0 and run_command(saving).stdout == first.stdout
+  })
+}
+
+fn saved_files() -> List<Text> {
+  List.filled_by(20, at => saved_result(at + 1)).filter_map(text => text)
+}
+
+fn LoggedRun.is_in(self, files: [Text]) -> Bool {
+  files.any(text => text.contains("\n\{\"test\":\"{@test}\",\"rig\":\"{@rig}\""))
+}
+
+fn LoggedRun.has_failed_elsewhere(self) -> Bool {
+  @manner.output is :old_failure | :cut_old_failure
+}
+
+test "however drivers end, just the verdicts and failures are saved, and they're reported again" (
+  manners: Manners,
+) with scenarios {
+  with_driver(["r0 air sea ice", "r1 air sea", "r2 air ice"], unreliable_driver, () => {
+    Runs.set_manners(manners)
+    first = run_command("{saving} --timeout 15m")
+    (runs, files) = (Runs.all(), saved_files())
+    Runs.set_manners([])  // Nothing more goes wrong, so any warning is from a saved result.
+    second = run_command("{saving} --timeout 15m")
+    for run in runs {
+      has_verdict = run.has_passed() or run.has_failed()
+      is_kept = has_verdict or run.has_failed_elsewhere()
+      expect run.is_in(files) == is_kept
+      if has_verdict {
+        expect Runs.all()[runs.size..].all(later => later.test != run.test)
+      }
+
+      // Each line that cites the run is in the next report, unless it tells of a fault.
+      for line in first.stdout.lines() {
+        if line.starts_with("  {run.test} on {run.rig}: ")
+            or has_verdict and line.starts_with("  {run.test}: ") {
+          expect second.stdout.lines().has(line) == is_kept
+        }
+      }
+    }
+  })
+}
+
+test "whenever mcdc is killed or its disk fails, no result that has counted is lost"
+    with scenarios {
+  with_driver(["r0 air", "r1 sea ice"], unreliable_driver, () => {
+    outputs: [Output; 2] = each([:pass, :failure], [:failure, :pass])
+    Runs.set_manners(outputs.map(output => Manner { output, ending: :exits }))
+    Rigs.allow_kills()
+    first = simulate(() => run_command(saving))
+    (runs, jobs, files) = (Runs.all(), Rigs.jobs(), saved_files())
+    for run in runs {
+      // Only a verdict lets a rig go straight on to another test, so that had to be on disk.
+      own = jobs.filter(job => job.contains(" {run.rig} "))
+      at = own.find("run {run.rig} {run.test}") else panic("each run is a job")
+      has_moved_on = own.get(at + 1) is some(next) and next.starts_with("run")
+      is_reported =
+        ["passed", "FAILED"].any(verdict => first.stdout.contains("{run.test}: {verdict}"))
+      if has_moved_on or is_reported and first.exit_code != 4 { expect run.is_in(files) }
+    }
+
+    second = run_command(saving)
+    expect second.stderr.starts_with("mcdc: took in {files.size} saved result")
+    for run in runs.filter(each => each.is_in(files)) {
+      expect Runs.all().count(each => each.test == run.test) == 1
+      expect second.stdout.contains("{run.test}: FAILED on {run.rig}") == run.has_failed()
+    }
+
+    power_loss()
+    expect saved_files().first_items(files.size) == files
+    expect run_command(saving).stdout == second.stdout
   })
 }

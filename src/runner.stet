@@ -14,19 +14,21 @@ import ./scheduler
 type Job = configure(TestId) | run(TestId)
 type JobResult = configured | traced(TestResult) | fault(Text)
 
-// A campaign is halted once a result couldn't be saved.
-pub data Outcome { campaign: Campaign, is_halted: Bool }
+pub data Outcome { campaign: Campaign, has_unsaved: Bool }
 
 type Dispatcher {
   campaign: Campaign,
   prospects: Prospects,
   last_saved: Size,
-  is_halted: Bool = false,
+  has_unsaved: Bool = false,
+  is_halted: Bool = false,  // No more jobs start.
 }
   claim @prospects.fits(@campaign.plan)
+  claim if @has_unsaved { @is_halted }
   claim every method {
-    if old @is_halted { @is_halted }
+    if old @has_unsaved { @has_unsaved }
   }
+  claim every method except [halt, note_unsaved] { @is_halted == old @is_halted }
 
 // allow(slow-guard): `end_job` makes one pass over a trace that has just been parsed.
 shared port Lab = Dispatcher {
@@ -36,6 +38,7 @@ shared port Lab = Dispatcher {
   end_job,
   last_saved_number,
   note_saved,
+  note_unsaved,
   halt,
   snapshot,
 }
@@ -95,7 +98,7 @@ fn Dispatcher.end_job(edit self, rig: RigId, ending: JobResult) {
 
   // Rule 6: only so many jobs can end, and the rigs aren't left idle with work that they could do.
   claim steps_left(@campaign) < steps_left(old @campaign)
-  claim @is_halted == old @is_halted and (@is_halted or not @campaign.is_stalled())
+  claim @is_halted or not @campaign.is_stalled()
 
   // Rules 2 and 3: a trace from the plan's build is recorded for the rig's test, and nothing else
   // is.
@@ -137,9 +140,13 @@ fn Dispatcher.last_saved_number(self) -> Size { @last_saved }
 
 fn Dispatcher.note_saved(edit self, number: Size) { @last_saved = number }
 
+fn Dispatcher.note_unsaved(edit self) { (@has_unsaved, @is_halted) = (true, true) }
+
 fn Dispatcher.halt(edit self) { @is_halted = true }
 
-fn Dispatcher.snapshot(self) -> Outcome { Outcome { campaign: @campaign, is_halted: @is_halted } }
+fn Dispatcher.snapshot(self) -> Outcome {
+  Outcome { campaign: @campaign, has_unsaved: @has_unsaved }
+}
 
 // Returns the campaign once no rig has anything left to do, or as it stands if this is canceled.
 pub fn run_campaign(take campaign: Campaign, driver: Driver, folder: Folder?) -> Outcome {
@@ -204,7 +211,7 @@ fn label_of(plan: Plan, rig: RigId, test: TestId, ended: TestResult) -> Label {
 
 fn save(folder: Folder, label: Label, output: [u8]) {
   number = folder.save(Lab.last_saved_number(), label, output) catch e {
-    Lab.halt()
+    Lab.note_unsaved()
     return io.print_error(
       "mcdc: the result of {label.test} on {label.rig} can't be saved, so no more jobs will start: {e}"
     )
@@ -216,8 +223,8 @@ fn save(folder: Folder, label: Label, output: [u8]) {
 // An idle rig waits for as long as any other is busy, since that one's result may give it work.
 fn next_job(rig: RigId) -> Job? {
   _ = jobs_changed.wait_until(forever, () => Lab.job_for(rig) is not none or Lab.is_over())
-  job = Lab.take_job(rig)
-  if tasks.is_canceled() { none } else { job }
+  if tasks.is_canceled() { Lab.halt() }
+  Lab.take_job(rig)
 }
 
 fn do_job(plan: Plan, driver: Driver, rig: RigId, job: Job) -> JobResult {
