@@ -49,9 +49,9 @@ with open("rig.sh", "w") as file:
     file.write('#!/bin/sh\necho "$@" >> jobs\nif [ "$1" = run ]; then exec cat "traces/$3"; fi\n')
 os.chmod("rig.sh", 0o755)
 
+command = [os.environ["PROGRAM"], "plan.json", "--driver", "./rig.sh", "--results", "saved"]
 started = time.time()
-ended = subprocess.run([os.environ["PROGRAM"], "plan.json", "--driver", "./rig.sh"],
-                       capture_output=True, text=True)
+ended = subprocess.run(command, capture_output=True, text=True)
 elapsed = time.time() - started
 
 setup_of, loaded, observers = {test["name"]: test["setup"] for test in tests}, {}, {}
@@ -94,3 +94,12 @@ assert "still waiting" not in ended.stdout
 runs = sum(verb == "run" for verb, _, _ in jobs)
 print(f"{len(shown)} of {5 * DECISIONS} conditions shown by {runs} of {TESTS} tests,",
       f"with {len(jobs) - runs} reconfigurations, in {elapsed:.1f} s")
+
+# Carrying on gives the same pairs, and runs no test that has a verdict.
+os.remove("jobs")
+started = time.time()
+again = subprocess.run(command, capture_output=True, text=True)
+judged = set(re.findall(r"  (t\d+): (?:passed|FAILED)", ended.stdout))
+assert again.stdout.split("\nTests\n")[0] == ended.stdout.split("\nTests\n")[0]
+assert not os.path.exists("jobs") or judged.isdisjoint(line.split()[2] for line in open("jobs"))
+print(f"{again.stderr.splitlines()[0]}, and ended in {time.time() - started:.1f} s")

@@ -1,0 +1,253 @@
+#!/usr/bin/env python3
+"""Carries campaigns on through the built program, with real drivers, files and kills."""
+import json, os, resource, signal, subprocess, time
+from pathlib import Path
+
+COMMAND = [os.environ["PROGRAM"], "plan.json", "--driver", "sh"]
+SAVING = COMMAND + ["--results", "saved"]
+D, E = {"name": "d", "expression": "a and b"}, {"name": "e", "expression": "x"}
+
+
+def values(test):
+    """A test's name begins with the values that it gives to a and b."""
+    return {"a": test[0] == "t", "b": test[1] == "t"}
+
+
+def write_plan(tests, rig="r1", build="fwc-1", decisions=(D,)):
+    Path("plan.json").write_text(json.dumps({
+        "build": build,
+        "decisions": decisions,
+        "rigs": [{"name": rig, "setups": ["s"]}],
+        "tests": [{"name": name, "setup": "s", "seconds": 900 if name == "tf3" else 60,
+                   "predicts": [{"decision": "d", "values": values(name)}]} for name in tests],
+    }))
+
+
+def write_trace(rig, name, x=None, **fields):
+    seen = [{"decision": "d", "values": values(name), "outcome": name == "tt"}]
+    if x is not None:
+        seen.append({"decision": "e", "values": {"x": x}, "outcome": x})
+    trace = {"test": name, "build": "fwc-1", "passed": True, "evaluations": seen, **fields}
+    Path(f"{rig}.{name}").write_text(json.dumps(trace))
+
+
+def write_driver(configure="exit 0", run='cat "$1.$2"'):
+    Path("configure").write_text(configure + "\n")
+    Path("run").write_text(run + "\n")
+
+
+def begin(folder):
+    os.chdir(TOP)
+    os.mkdir(folder)
+    os.chdir(folder)
+    write_driver()
+
+
+def run(code, command=SAVING, **options):
+    ended = subprocess.run(command, capture_output=True, text=True, timeout=60, **options)
+    assert ended.returncode == code, ended
+    return ended
+
+
+def expect_report(code, report, command=SAVING):
+    ended = run(code, command)
+    assert ended.stdout == report, ended.stdout
+    return ended
+
+
+TOP = os.getcwd()
+
+begin("changing-plan")
+write_plan(["tt", "ft", "tf"])
+write_trace("r1", "tt", x=True)
+write_trace("r1", "ft")
+write_trace("r1", "tf", passed=False)
+first = expect_report(1, """\
+Build fwc-1: 1 of 2 conditions shown
+
+Evidence pairs
+  d: a
+    a=T b=T -> T  (tt on r1)
+    a=F b=T -> F  (ft on r1)
+
+Conditions lacking a pair
+  d: b
+    a=T b=T -> T  (tt on r1)
+    another test has to observe a=T b=F -> F
+
+Tests
+  tt: passed on r1
+  ft: passed on r1
+  tf: FAILED on r1
+
+Warnings
+  tt on r1: not evidence: the plan has no decision named "e"
+""")
+
+# Nothing is left to run, so broken rigs make no difference.
+write_driver("exit 9", "exit 9")
+assert expect_report(1, first.stdout).stderr == "mcdc: took in 3 saved results\n"
+
+write_plan(["tt", "ft", "tf"], build="fwc-2")
+refused = expect_report(2, "")
+assert "fwc-1" in refused.stderr and "fwc-2" in refused.stderr
+
+# The failed test gets no second chance on a new rig, but a new test runs.
+write_plan(["tt", "ft", "tf", "tf2", "tf3"], rig="r2")
+write_driver()
+write_trace("r2", "tf")
+write_trace("r2", "tf2", x=False)
+write_trace("r2", "tf3")
+expect_report(0, """\
+Build fwc-1: 2 of 2 conditions shown
+
+Evidence pairs
+  d: a
+    a=T b=T -> T  (tt on r1)
+    a=F b=T -> F  (ft on r1)
+  d: b
+    a=T b=T -> T  (tt on r1)
+    a=T b=F -> F  (tf2 on r2)
+
+Tests
+  tt: passed on r1
+  ft: passed on r1
+  tf: FAILED on r1
+  tf2: passed on r2
+  tf3: dropped, as all that it was predicted to show is shown
+
+Warnings
+  tt on r1: not evidence: the plan has no decision named "e"
+  tf2 on r2: not evidence: the plan has no decision named "e"
+""")
+
+# A decision comes, and two tests go.
+write_plan(["tt", "tf2", "tf3"], rig="r2", decisions=(D, E))
+write_driver("exit 9", "exit 9")
+expect_report(1, """\
+Build fwc-1: 2 of 3 conditions shown
+
+Evidence pairs
+  d: b
+    a=T b=T -> T  (tt on r1)
+    a=T b=F -> F  (tf2 on r2)
+  e: x
+    x=T -> T  (tt on r1)
+    x=F -> F  (tf2 on r2)
+
+Conditions lacking a pair
+  d: a
+    a=T b=T -> T  (tt on r1)
+    another test has to observe a=F b=T -> F
+
+Tests
+  tt: passed on r1, but not as predicted
+  tf2: passed on r2, but not as predicted
+  tf3: dropped, as all that it was predicted to show is shown
+
+Warnings
+  tf on r1: it failed, and is no longer in the plan
+""")
+
+begin("wrong-build")
+write_plan(["tt", "ft"])
+write_trace("r1", "tt", build="fwc-0", passed=False, evaluations=[])
+write_trace("r1", "ft")
+expect_report(1, """\
+Build fwc-1: 0 of 2 conditions shown
+
+Conditions lacking a pair
+  d: a
+    no passing test observed values at which it decides the outcome
+  d: b
+    no passing test observed values at which it decides the outcome
+
+Tests
+  tt: has no result, as no rig could run it
+  ft: has no result, as no rig could run it
+
+Warnings
+  tt on r1: it failed on the wrong build, "fwc-0"
+""")
+
+write_trace("r1", "tt")
+expect_report(1, """\
+Build fwc-1: 1 of 2 conditions shown
+
+Evidence pairs
+  d: a
+    a=T b=T -> T  (tt on r1)
+    a=F b=T -> F  (ft on r1)
+
+Conditions lacking a pair
+  d: b
+    a=T b=T -> T  (tt on r1)
+    another test has to observe a=T b=F -> F
+
+Tests
+  tt: passed on r1
+  ft: passed on r1
+
+Warnings
+  tt on r1: it failed on the wrong build, "fwc-0"
+""")
+
+begin("no-folder")
+write_plan(["tt", "ft"])
+write_trace("r1", "tt", test="", passed=False, evaluations=[])
+write_trace("r1", "ft")
+before = sorted(os.listdir())
+expect_report(1, """\
+Build fwc-1: 0 of 2 conditions shown
+
+Conditions lacking a pair
+  d: a
+    a=F b=T -> F  (ft on r1)
+    another test has to observe a=T b=T -> T
+  d: b
+    no passing test observed values at which it decides the outcome
+
+Tests
+  tt: FAILED on r1
+  ft: passed on r1
+
+Warnings
+  tt on r1: not evidence: the trace names no test
+""", COMMAND)
+assert sorted(os.listdir()) == before
+
+# What a killed mcdc's drivers leave running doesn't hold the folder.
+begin("killed")
+write_plan(["tt", "ft"])
+write_trace("r1", "tt")
+write_trace("r1", "ft")
+linger = "timeout 30 sh -c 'until [ -e over ]; do sleep 0.05; done'"
+write_driver(f"{linger} > /dev/null 2>&1 &", f'[ $2 = tt ] || {{ touch hung; {linger}; }}; cat $1.$2')
+nested = COMMAND + ["--results", "all/of/them"]
+with subprocess.Popen(nested, stdout=subprocess.DEVNULL, stderr=subprocess.DEVNULL) as process:
+    while not os.path.exists("hung"):
+        assert process.poll() is None
+        time.sleep(0.02)
+    assert "another mcdc is using" in expect_report(2, "", nested).stderr
+    process.send_signal(signal.SIGKILL)
+
+write_driver(run="[ $2 = ft ] && cat $1.$2")
+assert "tt: passed on r1\n  ft: passed on r1" in run(1, nested).stdout
+Path("over").touch()
+
+# An auditor's tools can check a result, and get its trace back.
+subprocess.run("""
+  set -e
+  file=$(grep -l '^{"test":"tt","rig":' all/of/them/*.mcdc)
+  tail -n +3 "$file" | cmp - r1.tt
+  head -n 1 "$file" | grep -q "$(tail -n +2 "$file" | sha256sum | cut -c 1-64)"
+""", shell=True, check=True)
+
+# A save that's cut off by a limit on the size of files leaves nothing that counts.
+begin("limited")
+write_plan(["tt", "ft"])
+write_trace("r1", "tt", log="." * 100_000)
+write_trace("r1", "ft")
+ended = run(4, preexec_fn=lambda: resource.setrlimit(resource.RLIMIT_FSIZE, (50_000, 50_000)))
+assert "tt: passed on r1\n  ft: still waiting" in ended.stdout and "can't be saved" in ended.stderr
+assert run(1).stderr.startswith("mcdc: took in 0 saved results\n")
