@@ -290,7 +290,7 @@ pub fn Campaign.finish_run(edit self, rig: RigId, trace: Trace) {
 
 // Counts a result that an earlier invocation saved. The plan may have changed since.
 pub fn Campaign.take_in(edit self, label: Label, output: [u8]) fails SecondVerdict {
-  require @is_idle() and label.plan_build == @plan.build
+  proved require @is_idle() and label.plan_build == @plan.build
 
   // Each invocation gives every rig a fresh chance.
   claim identical(@rigs, old @rigs)

@@ -38,6 +38,20 @@ table Exit     | code: u8 {
 
 claim never uses programs except [exec.run, exec.check_exists]
 
+// Rule 9: a file is only ever saved under a name that's free, apart from the one that tests the
+// folder.
+claim never uses files except [
+  io.read,
+  io.exists,
+  io.list_names,
+  io.make_folders,
+  io.lock,
+  io.save_new,
+  results.check_writable,
+  exec.run,
+  exec.check_exists,
+]
+
 // Rule 5: if a driver is killed or stopped, its job doesn't end while what it started is running.
 claim before exec.run(_, start, _, _, _, _) { start.group is :tree_until_exit | :tree(_) }
 

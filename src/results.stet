@@ -12,8 +12,11 @@ pub data Refusal { message: Text }
 
 // Takes every saved result into the campaign, and keeps other invocations out of the folder.
 pub fn open(path: Path, edit campaign: Campaign) -> Folder fails Refusal | io.Error {
-  require campaign.is_idle()
+  proved require campaign.is_idle()
   claim identical(campaign.plan, old campaign.plan) and identical(campaign.rigs, old campaign.rigs)
+
+  // Rules 9 and 11: no result is skipped, even if it can't be read.
+  claim if succeeds { take_in.calls.size == result.found and take_in never failed }
 
   io.make_folders(path)
   lock = io.lock("{path}/", 0s) catch io.Error { reason: :busy, .. } {
@@ -29,6 +32,10 @@ pub fn open(path: Path, edit campaign: Campaign) -> Folder fails Refusal | io.Er
 }
 
 fn take_in(edit campaign: Campaign, folder: Path, number: Size) {
+  proved require campaign.is_idle()
+  claim identical(campaign.plan, old campaign.plan) and identical(campaign.rigs, old campaign.rigs)
+  claim if succeeds { Campaign.take_in returned _ }
+
   path = file_path(folder, number)
   contents = io.read(path) catch io.Error { reason: :missing, .. } {
     fail damage(path, "it's missing, though there are later ones")
@@ -60,6 +67,12 @@ fn check_writable(folder: Path) {
 
 // Saves the result that follows number `last`, and returns its own number once it's safely on disk.
 pub fn Folder.save(self, last: Size, label: Label, output: [u8]) -> Size {
+  claim if succeeds {
+    any io.save_new(_, contents, _) returned _ {
+      contents == result_file.encode(result, label, output)
+    }
+  }
+
   // A save that failed at its last step may have left its result.
   var number = last + 1
   while io.exists(file_path(@path, number)) { number += 1 }

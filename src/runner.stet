@@ -177,17 +177,42 @@ fn serve_rig(plan: Plan, driver: Driver, folder: Folder?, rig: RigId) {
       JobResult.fault(fault.message)
     }
 
-    if folder is some(saving_to)
+    conclude(plan, folder, rig, job, ending)
+  }
+}
+
+// Ends the job in the campaign, once any result that's to be kept has been saved.
+fn conclude(plan: Plan, folder: Folder?, rig: RigId, job: Job, ending: JobResult) {
+  claim before Lab.end_job(used, recorded) { used == rig and recorded == ending }
+
+  // Rule 9: a verdict, or a failure on any build, counts only after it's on disk or the campaign
+  // has been halted.
+  claim before Lab.end_job(_, _) {
+    if folder is not none
         and job is :run(test)
         and ending is :traced(ended)
         and (ended.trace.build == plan.build or not ended.trace.passed) {
-      in_turn(() => {
-        save(saving_to, label_of(plan, rig, test, ended), ended.output)
-        Lab.end_job(rig, ending)
-      })
-    } else {
-      Lab.end_job(rig, ending)
+      Lab.note_unsaved called
+        or any Folder.save(_, _, label, output) returned _ {
+          label.test == plan.tests[test].name
+            and label.rig == plan.rigs[rig].name
+            and label.passed == ended.trace.passed
+            and label.build == ended.trace.build
+            and output == ended.output
+        }
     }
+  }
+
+  if folder is some(saving_to)
+      and job is :run(test)
+      and ending is :traced(ended)
+      and (ended.trace.build == plan.build or not ended.trace.passed) {
+    in_turn(() => {
+      save(saving_to, label_of(plan, rig, test, ended), ended.output)
+      Lab.end_job(rig, ending)
+    })
+  } else {
+    Lab.end_job(rig, ending)
   }
 }
 
