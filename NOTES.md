@@ -14,8 +14,8 @@
 4. A waiting test is dropped only when everything it was predicted to show is already shown.
 5. A rig does one thing at a time, and runs a test only in that test's setup. No test is on two rigs
    at once, or runs again after it has passed or failed.
-6. Unless it's interrupted, the command doesn't stop while a test that a rig could run is waiting,
-   and it doesn't go on forever.
+6. Unless it's interrupted or a result can't be saved, the command doesn't stop while a test that a
+   rig could run is waiting, and it doesn't go on forever.
 7. An expression that's written with C's operators is either read as C reads it, or refused.
 8. If a test's own trace says that it failed, on whatever build, the report says so.
 9. A result is safely on disk before it affects any job or the report, unless it can't be saved.
@@ -46,7 +46,8 @@
   would add the least rig time, and holds back the others until that falls through, even if a rig is
   idle. A rig finishes its setup's wanted tests before it changes. It joins a setup that other rigs
   have only if the work there would outlast its reconfiguration.
-- A job that has begun is allowed to end, even if it's no longer needed.
+- A job that has begun is allowed to end, even if it's no longer needed. After Ctrl-C, a test is
+  reported as interrupted only if its run had begun.
 - A test that fails is never run again, even if its driver then exits with an error or hangs. The
   report shows it, but the exit code depends only on the conditions.
 - A test that says it failed because mcdc stopped it has failed. The report warns that its driver
@@ -108,4 +109,6 @@
   to run. A second verdict for one of the plan's tests, as after mixing two folders, is damage.
 - mcdc's own files there are `result-NNNNNN.mcdc` and the hidden ones that it writes on the way to a
   save. An unfinished save is ignored, and all other files are left alone.
+- A driver that's inside the folder, as with `--results . --driver ./rig.sh`, is refused with
+  "access is denied". Stet starts no program from a folder that mcdc may write to.
 - On a network disk, the folder's lock may keep out only an mcdc on the same machine.

@@ -1,5 +1,6 @@
 #!/bin/sh
 # A driver for pretend rigs. Two tests surprise: gear-down has its flaps out, and tailwind fails.
+# README.md mends that one as tailwind-2.
 set -eu
 verb=$1 subject=$3
 
@@ -24,6 +25,7 @@ case $subject in
   level)                  seen=$(gear true false false false),$(stall false false false) ;;
   slow-flight)            seen=$(gear true false true true),$(stall true false true) ;;
   tailwind)               seen=$(stall true true false) passed=false ;;
+  tailwind-2)             seen=$(stall true true false) ;;
   *)                      echo "no test is named $subject" >&2; exit 1 ;;
 esac
 

@@ -237,9 +237,8 @@ fn label_of(plan: Plan, rig: RigId, test: TestId, ended: TestResult) -> Label {
 fn save(folder: Folder, label: Label, output: [u8]) {
   number = folder.save(Lab.last_saved_number(), label, output) catch e {
     Lab.note_unsaved()
-    return io.print_error(
-      "mcdc: the result of {label.test} on {label.rig} can't be saved, so no more jobs will start: {e}"
-    )
+    subject = "the result of {label.test} on {label.rig}"
+    return io.print_error("mcdc: {subject} can't be saved, so no more jobs will start: {e}")
   }
 
   Lab.note_saved(number)

@@ -222,7 +222,8 @@ write_plan(["tt", "ft"])
 write_trace("r1", "tt")
 write_trace("r1", "ft")
 linger = "timeout 30 sh -c 'until [ -e over ]; do sleep 0.05; done'"
-write_driver(f"{linger} > /dev/null 2>&1 &", f'[ $2 = tt ] || {{ touch hung; {linger}; }}; cat $1.$2')
+write_driver(f"{linger} > /dev/null 2>&1 &",
+             f'[ $2 = tt ] || {{ touch hung; {linger}; }}; cat $1.$2')
 nested = COMMAND + ["--results", "all/of/them"]
 with subprocess.Popen(nested, stdout=subprocess.DEVNULL, stderr=subprocess.DEVNULL) as process:
     while not os.path.exists("hung"):

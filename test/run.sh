@@ -21,6 +21,15 @@ expect_line 'long-final: dropped'
 expect_line 'another test has to observe high_aoa=T on_ground=T -> F'
 [ "$code" = 1 ]
 
+# README.md's campaign that's carried on.
+"$PROGRAM" "$demo/plan.json" --driver "$demo/rig.sh" --results saved > out 2> err || [ $? = 1 ]
+sed s/tailwind/tailwind-2/ "$demo/plan.json" > mended.json
+"$PROGRAM" mended.json --driver "$demo/rig.sh" --results saved > out 2>&1
+expect_line 'mcdc: took in 6 saved results'
+expect_line 'Build fwc-4.2.1: 5 of 5 conditions shown'
+expect_line 'tailwind on iron-bird: it failed, and is no longer in the plan'
+[ "$(grep -c ': running ' out)" = 1 ]
+
 code=0
 "$PROGRAM" "$demo/plan.json" --driver ./missing.sh > out 2>&1 || code=$?
 expect_line "mcdc: the driver can't be run: no such file or folder"
