@@ -1,11 +1,10 @@
 # Notes
 
 ## Open questions about the spec
-- **Is a saved result that has been deleted "damaged"?** As built it is, where that can be seen: the
-  results are numbered, and a folder with a gap is refused, since the lost one may be a failure. So
-  a damaged result can't just be removed. Deleting the latest results goes unnoticed.
-- **Does "all that the driver printed" include its standard error?** As built, only its standard
-  output is saved. Its standard error is still passed on.
+- **Should `--distrust` hide a failure that was saved from that rig?** The ticket lists each test
+  that the rig ran as set aside, and leaves out its warnings. For a failure that would break rules 8
+  and 11, which it doesn't name, so they win: the test is still listed as `FAILED on r1`, and the
+  warnings "it failed on the wrong build" and "it failed, and is no longer in the plan" stay.
 
 ## Rules that must always hold
 1. The two runs of an evidence pair differ in exactly that one condition, and in the outcome.
@@ -15,15 +14,18 @@
 5. A rig does one thing at a time, and runs a test only in that test's setup. No test is on two rigs
    at once, or runs again after it has passed or failed.
 6. Unless it's interrupted or a result can't be saved, the command doesn't stop while a test that a
-   rig could run is waiting, and it doesn't go on forever.
+   trusted rig could run is waiting, and it doesn't go on forever.
 7. An expression that's written with C's operators is either read as C reads it, or refused.
 8. If a test's own trace says that it failed, on whatever build, the report says so.
 9. A result is safely on disk before it affects any job or the report, unless it can't be saved.
    However mcdc is stopped, even killed, no saved result is lost or changed, and no test with a
    saved verdict runs again.
-10. A saved trace gives just the evidence that it would give if it came in now. A saved verdict
-    never changes.
+10. A saved trace gives just the evidence that it would give if it came in now, or none while its
+    rig is distrusted. A saved verdict never changes.
 11. A saved failure is in every later report.
+12. No evidence pair uses a run from a distrusted rig, and that rig is never touched.
+13. A condition that the other rigs' runs show is reported as shown.
+14. Distrusting a rig changes no saved result.
 
 ## Other rules
 - The two halves of a pair come from different tests. A test that evaluates a decision both ways
@@ -92,7 +94,8 @@
 ### With `--results`
 - Verdicts and failures on the wrong build are saved. Other faults and passes on the wrong build
   aren't, and nor is dropping. A saved result is never held against its rig.
-- Of a driver that's stopped for printing more than 1 GiB, only the output that was read is saved.
+- Only a driver's standard output is saved, and not its standard error. If it's stopped for printing
+  more than 1 GiB, only the output that was read is saved.
 - Saved results are taken in in the order in which they counted, before any rig is touched. Their
   warnings come first, including that a driver was cut short. The count on standard error includes
   those of tests that have left the plan.
@@ -107,8 +110,20 @@
 - The folder is refused, with exit code 2, if it has results for another build, is in use, can't be
   created, read or written, or has a damaged result. It has to be writable even if nothing is left
   to run. A second verdict for one of the plan's tests, as after mixing two folders, is damage.
+- A gap among the numbered results is damage, since the lost one may be a failure. So a damaged
+  result can't just be removed. Deleting the latest results goes unnoticed.
 - mcdc's own files there are `result-NNNNNN.mcdc` and the hidden ones that it writes on the way to a
   save. An unfinished save is ignored, and all other files are left alone.
 - A driver that's inside the folder, as with `--results . --driver ./rig.sh`, is refused with
   "access is denied". Stet starts no program from a folder that mcdc may write to.
 - On a network disk, the folder's lock may keep out only an mcdc on the same machine.
+
+### With `--distrust`
+- A rig's name has to match exactly, and may be given twice. Any saved result makes its rig's name
+  known, even a failure on the wrong build or a pass of a test that has left the plan.
+- A test is listed as set aside if it passed on that rig, even if today's plan would drop it. If it
+  failed there, it's listed as failed, without its "not evidence" warnings.
+- A failure on the wrong build is no verdict, so its test isn't set aside, and may run on another
+  rig.
+- A plan isn't refused because only a distrusted rig has some test's setup.
+- A distrusted rig's saved results are still checked, so a damaged one gets the folder refused.
