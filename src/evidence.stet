@@ -15,32 +15,54 @@ type Index = Map<Evaluation, Size>
 
 pub type Evidence {
   pub readonly build: Text,
+  pub readonly distrusted: List<Text>,  // The runs of these rigs are recorded, but set aside.
   pub readonly runs: List<Run> = [],
   pub readonly pairs: Map<Condition, Pair> = Map(),
   first_runs: Index = Map(),
 }
   // Rules 1 and 2: every pair is real.
-  claim every condition, pair in @pairs { is_evidence(@build, @runs, condition, pair) }
-  // Rule 3: no pair is overlooked.
-  claim every condition: Condition, pair: Pair {
-    if is_evidence(@build, @runs, condition, pair) { @pairs.has(condition) }
+  claim every condition, pair in @pairs { is_evidence(@build, @distrusted, @runs, condition, pair) }
+  // Rule 12: neither half of one is from a distrusted rig.
+  claim every _, pair in @pairs {
+    every rig in @distrusted {
+      @runs[pair.earlier.run].rig != rig and @runs[pair.later.run].rig != rig
+    }
   }
-  claim every evaluation, run in @first_runs { was_observed(@build, @runs, run, evaluation) }
+  // Rules 3 and 13: no pair is overlooked.
+  claim every condition: Condition, pair: Pair {
+    if is_evidence(@build, @distrusted, @runs, condition, pair) { @pairs.has(condition) }
+  }
+  claim every evaluation, run in @first_runs {
+    was_observed(@build, @distrusted, @runs, run, evaluation)
+  }
   claim every run: Size, evaluation: Evaluation {
-    if was_observed(@build, @runs, run, evaluation) { @first_runs.has(evaluation) }
+    if was_observed(@build, @distrusted, @runs, run, evaluation) { @first_runs.has(evaluation) }
   }
 
-spec fn is_evidence(build: Str, runs: [Run], condition: Condition, pair: Pair) -> Bool {
+spec fn is_evidence(
+  build: Str,
+  distrusted: [Text],
+  runs: [Run],
+  condition: Condition,
+  pair: Pair,
+) -> Bool {
   pair.earlier.run < pair.later.run
-    and was_observed(build, runs, pair.earlier.run, pair.earlier.evaluation)
-    and was_observed(build, runs, pair.later.run, pair.later.evaluation)
+    and was_observed(build, distrusted, runs, pair.earlier.run, pair.earlier.evaluation)
+    and was_observed(build, distrusted, runs, pair.later.run, pair.later.evaluation)
     and isolates(condition, pair.earlier.evaluation, pair.later.evaluation)
 }
 
-pub spec fn was_observed(build: Str, runs: [Run], run: Size, evaluation: Evaluation) -> Bool {
+pub spec fn was_observed(
+  build: Str,
+  distrusted: [Text],
+  runs: [Run],
+  run: Size,
+  evaluation: Evaluation,
+) -> Bool {
   run < runs.size
     and runs[run].passed
     and runs[run].build == build
+    and not distrusted.has(runs[run].rig)
     and runs[run].evaluations.has(evaluation)
 }
 
@@ -56,7 +78,11 @@ spec fn isolates(condition: Condition, a: Evaluation, b: Evaluation) -> Bool {
     }
 }
 
-pub fn Evidence.new(build: Str) -> Evidence { Evidence { build } }
+pub fn Evidence.new(build: Str, distrusted: [Text] = []) -> Evidence {
+  Evidence { build, distrusted }
+}
+
+pub fn Evidence.distrusts(self, rig: Str) -> Bool { @distrusted.has(rig) }
 
 pub fn Evidence.is_shown(self, condition: Condition) -> Bool { @pairs.has(condition) }
 
@@ -66,15 +92,18 @@ pub fn Evidence.first_run_with(self, evaluation: Evaluation) -> Size? {
 }
 
 pub fn Evidence.add(edit self, take run: Run) {
-  claim @runs == old @runs + [old run] and @build == old @build
+  claim @runs == old @runs + [old run] and @build == old @build and @distrusted == old @distrusted
 
   // What has been shown stays shown, so a test that was dropped is never needed again.
   claim every condition, _ in old @pairs { @pairs.has(condition) }
 
-  // A run that failed, or was on another build, changes nothing that a supplier would submit.
-  claim if not (old run).passed or (old run).build != @build { identical(@pairs, old @pairs) }
+  // A run that failed, or was on another build or a distrusted rig, changes nothing that a supplier
+  // would submit.
+  claim if not (old run).passed or (old run).build != @build or @distrusted.has((old run).rig) {
+    identical(@pairs, old @pairs)
+  }
 
-  if run.passed and run.build == @build {
+  if run.passed and run.build == @build and not @distrusts(run.rig) {
     // The run is indexed only afterward, so that it can't be its own partner.
     add_pairs(edit @pairs, @first_runs, @runs.size, run.evaluations)
     add_to_index(edit @first_runs, @runs.size, run.evaluations)

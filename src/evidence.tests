@@ -46,3 +46,14 @@ test "a failed run, or one on another build, is never half of a pair" {
   expect shown_by([good, bad]) == [] and shown_by([bad, good]) == []
   expect shown_by([bad, Run { ..bad, evaluations: [only_first] }]) == []
 }
+
+test "a distrusted rig's run is never half of a pair, and doesn't hide another rig's" {
+  var evidence = Evidence.new("B7", distrusted: ["r1"])
+  evidence.add(Run { ..passing([both]), rig: "r1" })
+  evidence.add(passing([only_first]))
+  evidence.add(Run { ..passing([both]), rig: "r1" })
+  expect evidence.pairs.is_empty() and evidence.first_run_with(both) is none
+
+  evidence.add(Run { ..passing([both]), rig: "r10" })
+  expect evidence.pairs.values().map(pair => (pair.earlier.run, pair.later.run)) == [(1, 3)]
+}

@@ -176,8 +176,9 @@ fn observed_halves(campaign: Campaign) -> Map<Condition, Sighting> {
 }
 
 spec fn are_observed(campaign: Campaign, halves: Map<Condition, Sighting>) -> Bool {
+  evidence = campaign.evidence
   every condition, half in halves {
-    was_observed(campaign.plan.build, campaign.evidence.runs, half.run, half.evaluation)
+    was_observed(campaign.plan.build, evidence.distrusted, evidence.runs, half.run, half.evaluation)
       and could_show(campaign.plan.decisions, half.evaluation.vector, condition)
   }
 }
