@@ -67,6 +67,10 @@ pub type Campaign {
   claim every rig, state in @rigs {
     if state.activity is :configuring(test) | :running(test) { is_able(@plan, rig, state, test) }
   }
+  // Rule 12: a distrusted rig never has a job.
+  claim every rig, state in @rigs {
+    if @evidence.distrusted.has(@plan.rigs[rig].name) { state.activity is :idle }
+  }
   // Rule 5: a test that has passed or failed stays finished, and has no second run.
   claim every run in @evidence.runs {
     run.test < @statuses.size and @statuses[run.test] is :finished
@@ -88,6 +92,7 @@ pub type Campaign {
     @evidence.runs[pair.earlier.run].test != @evidence.runs[pair.later.run].test
   }
   claim every method { identical(@plan, old @plan) }
+  claim every method { @evidence.distrusted == old @evidence.distrusted }
   // Rules 3 and 5: only a new or a saved result changes the runs, so no verdict is ever forgotten.
   claim every method except [finish_run, take_in] { identical(@evidence, old @evidence) }
   // Rule 8: nor is a warning, whatever becomes of its test.
@@ -136,13 +141,14 @@ spec fn is_redundant(test: Test, evidence: Evidence) -> Bool {
   every condition in test.shows { evidence.pairs.has(condition) }
 }
 
-pub fn Campaign.new(take plan: Plan) -> Campaign {
+pub fn Campaign.new(take plan: Plan, distrusted: [Text] = []) -> Campaign {
   claim identical(result.plan, old plan) and result.evidence.runs.is_empty()
+  claim result.evidence.distrusted == distrusted
   claim every state in result.rigs {
     state.setup is none and state.failed_setups.is_empty() and state.failed_tests.is_empty()
   }
 
-  evidence = Evidence.new(plan.build)
+  evidence = Evidence.new(plan.build, distrusted)
   var statuses = List.filled(plan.tests.size, Status.waiting)
   drop_redundant(edit statuses, plan.tests, evidence)
   Campaign { rigs: List.filled(plan.rigs.size, RigState {}), plan, evidence, statuses }
@@ -169,6 +175,7 @@ pub fn Campaign.can_run(self, rig: RigId, test: TestId) -> Bool {
   @plan.rigs[rig].setups.has(setup)
     and not @rigs[rig].failed_setups.has(setup)
     and not @rigs[rig].failed_tests.has(test)
+    and not @evidence.distrusts(@plan.rigs[rig].name)
 }
 
 pub fn Campaign.has_rig_for(self, test: TestId) -> Bool {
@@ -211,6 +218,7 @@ pub fn Campaign.is_stalled(self) -> Bool {
 pub spec fn Campaign.can_start(self, rig: RigId, test: TestId) -> Bool {
   rig < @rigs.size
     and is_able(@plan, rig, @rigs[rig], test)
+    and not @evidence.distrusted.has(@plan.rigs[rig].name)
     and @rigs[rig].activity is :idle
     and @statuses[test] is :waiting
 }

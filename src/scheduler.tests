@@ -79,6 +79,14 @@ test "a test goes to another rig after a fault, even if that one has to be recon
   expect activities(edit campaign) == [:idle, :configuring(0)]
 }
 
+test "a distrusted rig gets no job, even as a last resort" {
+  plan = small_plan("a", ["r0 air sea", "r1 air"], ["T0 sea T", "T1 air F"])
+  var campaign = Campaign.new(plan, distrusted: ["r0"])
+  expect activities(edit campaign) == [:idle, :configuring(1)]
+  campaign.fail_job(1, "it broke")
+  expect activities(edit campaign) == [:idle, :idle] and campaign.statuses == [:waiting, :waiting]
+}
+
 test "a campaign goes on to its end even if no test is ever preferred" {
   var campaign = Campaign.new(small_plan("a", ["r0 air", "r1 sea"], ["T0 sea T", "T1 air F"]))
   no_prospects = Prospects.new(small_plan("a", ["r0 air"], []))
