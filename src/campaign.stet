@@ -304,7 +304,7 @@ pub fn Campaign.take_in(edit self, label: Label, output: [u8]) fails SecondVerdi
   claim identical(@rigs, old @rigs)
 
   // Rules 9 and 10: a verdict is recorded for the test of its name, which so never runs again, with
-  // the evidence that its output gives today. No other result is recorded as a run.
+  // the evaluations that its output gives today. No other result is recorded as a run.
   claim if succeeds and label.build == @plan.build and @plan.test_named(label.test) is some(test) {
     @evidence.runs
       == old @evidence.runs + [
@@ -321,6 +321,13 @@ pub fn Campaign.take_in(edit self, label: Label, output: [u8]) fails SecondVerdi
 
   // Rule 11: a failure is on record, whatever has become of its test and its rig.
   claim if succeeds and not label.passed { @tells_of_failure(label.rig, label.test) }
+
+  // A distrusted rig's result gives a warning only if that's how its failure is told of.
+  claim if @evidence.distrusted.has(label.rig)
+      and label.build == @plan.build
+      and (label.passed or @plan.test_named(label.test) is not none) {
+    @warnings == old @warnings
+  }
 
   if label.build != @plan.build {
     message = wrong_build_message(label.passed, label.build)
@@ -339,6 +346,7 @@ pub fn Campaign.take_in(edit self, label: Label, output: [u8]) fails SecondVerdi
   if @statuses[test] is :finished { fail SecondVerdict {} }
   var observed = trace.parse_saved(output, @plan, test, label.passed, label.build)
   if label.cut_short is some(reason) { observed.note_cut_short(reason) }
+  if @evidence.distrusts(label.rig) { observed.warnings.clear() }  // None of it is evidence anyway.
 
   @statuses[test] = :finished  // Even if it has been dropped: the rig time is spent.
   record(edit @evidence, edit @warnings, @plan, label.rig, test, observed)

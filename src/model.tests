@@ -29,6 +29,7 @@ data Bench { setups: Set<Setup>, reconfiguration: Length }
 type Logics = List<Logic> where 1 <= it.size <= 3
 type Benches = List<Bench> where 1 <= it.size <= 4
 type Candidates = List<Candidate> where it.size <= 12
+type RigNumber = u8 where it < 4
 
 // How the job of one of the busy rigs ends. A configuration just succeeds, unless it's a fault.
 data Step { busy_rig: u8, ending: Ending }
@@ -87,7 +88,7 @@ fn values_of(bits: u8) -> Values {
 }
 
 // A verdict as it would be saved, with the observations that it may give as evidence.
-data Saved { test: Size, label: Label, output: Text, seen: List<(Point, Bool)> }
+data Saved { test: Size, rig: Size, label: Label, output: Text, seen: List<(Point, Bool)> }
 
 type Model {
   logics: Logics,
@@ -99,6 +100,7 @@ type Model {
   lost_setups: Set<(Size, Setup)> = Set(),  // Each rig, and what it has failed to do.
   lost_tests: Set<(Size, Size)> = Set(),
   saved: List<Saved> = [],
+  distrusted: List<Size> = [],
 }
 
 fn Model.decision_of(self, point: Point) -> Size { Int(point.decision) % @logics.size }
@@ -127,6 +129,7 @@ fn Model.can_run(self, rig: Size, test: Size) -> Bool {
   @benches[rig].setups.has(setup)
     and not @lost_setups.has((rig, setup))
     and not @lost_tests.has((rig, test))
+    and not @distrusted.has(rig)
 }
 
 fn Model.plan_text(self) -> Text {
@@ -188,6 +191,15 @@ fn Model.check_end(self, campaign: Campaign) {
     }
 
     expect report.render(campaign).contains(line) == not each.label.passed
+    expect report.render(campaign).contains("{test}: set aside, as {rig} is distrusted")
+      == (each.label.passed and each.test < @candidates.size and @distrusted.has(each.rig))
+  }
+
+  // A distrusted rig is cited for nothing but a failure.
+  for line in report.render(campaign).lines() {
+    if @distrusted.any(rig => line.contains(" on r{rig}")) {
+      expect line.contains(": FAILED on ") or line.contains(": it failed")
+    }
   }
 }
 
@@ -245,7 +257,7 @@ fn Model.run(edit self, rig: Size, test: Size, ending: Ending) -> Text {
   output: Text = if ending is :fails_and_is_cut_short { text[..text.size - 5] } else { text }
   if ending is not :wrong_build {
     label = Label { test: "T{test}", rig: "r{rig}", passed, build: "B7", plan_build: "B7" }
-    @saved.push(Saved { test, label, output, seen })
+    @saved.push(Saved { test, rig, label, output, seen })
   }
 
   output
@@ -257,6 +269,7 @@ fn Model.carry_on(edit self, edit campaign: Campaign) {
     campaign.take_in(each.label, each.output)
     if each.test >= @candidates.size { continue }
     @judged.add(each.test)
+    if @distrusted.has(each.rig) { continue }
     for (point, outcome) in each.seen {
       if each.label.passed and point.decision < @logics.size and @outcome(point) == outcome {
         @counted.push((each.test, point))
@@ -268,7 +281,7 @@ fn Model.carry_on(edit self, edit campaign: Campaign) {
 fn Model.play(edit self, steps: [Step]) {
   parsed = plan.parse(@plan_text())
   prospects = Prospects.new(parsed)
-  var campaign = Campaign.new(parsed), jobs = 0
+  var campaign = Campaign.new(parsed, @distrusted.map(rig => "r{rig}")), jobs = 0
   @carry_on(edit campaign)
   loop {
     // The scheduler's last resort is never needed.
@@ -319,6 +332,28 @@ test "so does one that's carried on, however its plan has changed" (invocations:
     var model = Model { ..model_of(each.logics, each.benches, each.candidates), saved }
     model.play(each.steps)
     saved = model.saved
+  }
+}
+
+data Round { distrusted: List<RigNumber>, steps: List<Step> }
+type Rounds = List<Round> where 1 <= it.size <= 3
+
+// The plan stays the same, so that the tests which were dropped at first are needed again.
+test "so does one that's carried on with any of its rigs distrusted" (
+  first: Invocation,
+  rounds: Rounds,
+) {
+  fresh = model_of(first.logics, first.benches, first.candidates)
+  var model = copy fresh
+  model.play(first.steps)
+  for round in rounds {
+    model = Model {
+      ..fresh,
+      saved: model.saved,
+      distrusted: round.distrusted.map(rig => Size(rig)),
+    }
+
+    model.play(round.steps)
   }
 }
 

@@ -185,7 +185,7 @@ spec fn are_observed(campaign: Campaign, halves: Map<Condition, Sighting>) -> Bo
 
 fn test_lines(campaign: Campaign) -> List<Text> {
   plan = campaign.plan
-  verdicts = Map.of(campaign.evidence.runs, run => (run.test, verdict(plan, run)))
+  verdicts = Map.of(campaign.evidence.runs, run => (run.test, verdict(campaign, run)))
   List.filled_by(plan.tests.size, test => {
     fate: Text = match campaign.statuses[test] {
       :finished => verdicts[test]
@@ -201,10 +201,12 @@ fn test_lines(campaign: Campaign) -> List<Text> {
   })
 }
 
-fn verdict(plan: Plan, run: Run) -> Text {
+fn verdict(campaign: Campaign, run: Run) -> Text {
+  // Rules 8 and 11: distrusting a rig doesn't hide a failure.
   if not run.passed { return "FAILED on {run.rig}" }
+  if campaign.evidence.distrusts(run.rig) { return "set aside, as {run.rig} is distrusted" }
   observed = Set.of(run.evaluations.map(evaluation => evaluation.vector))
-  is_as_predicted = observed == Set.of(plan.tests[run.test].predictions)
+  is_as_predicted = observed == Set.of(campaign.plan.tests[run.test].predictions)
   if is_as_predicted { "passed on {run.rig}" } else { "passed on {run.rig}, but not as predicted" }
 }
 

@@ -1,3 +1,4 @@
+import ./result_file { Label }
 import ./samples { begin_test, run_test, small_plan, trace_text }
 import ./trace
 
@@ -55,4 +56,56 @@ test "a rig's words can't move the cursor, break a line or reverse the text of a
   report = render(campaign)
   expect report.contains(`"x`)
     and report.char_list().all(c => c == '\n' or not c.is_unsafe_to_print())
+}
+
+fn saved_on_r1(test: Str, passed: Bool = true, build: Str = "B7") -> Label {
+  Label { test, rig: "r1", passed, build, plan_build: "B7" }
+}
+
+test "a distrusted rig's passes are set aside with their warnings, and are no half of a pair" {
+  tests: [Str] = ["T0 air TT", "T1 air FT", "T2 air FF", "T3 air FT", "T4 sea TF"]
+  var campaign = Campaign.new(small_plan("a and b", ["r0 air", "r1 air sea"], tests), ["r1"])
+  campaign.take_in(saved_on_r1("T0"), trace_text("T0", "TT=T FF=T"))
+  campaign.take_in(saved_on_r1("T1"), trace_text("T1", "FT=F"))
+  campaign.take_in(saved_on_r1("T2"), trace_text("T2", "FF=F"))
+  run_test(edit campaign, 0, 3, "FT=F FF=T")
+  expect render(campaign) == """
+    Build B7: 0 of 2 conditions shown
+
+    Conditions lacking a pair
+      warn: a
+        a=F b=T -> F  (T3 on r0)
+        another test has to observe a=T b=T -> T
+      warn: b
+        no passing test observed values at which it decides the outcome
+
+    Tests
+      T0: set aside, as r1 is distrusted
+      T1: set aside, as r1 is distrusted
+      T2: set aside, as r1 is distrusted
+      T3: passed on r0
+      T4: has no result, as no rig could run it
+
+    Warnings
+      T3 on r0: not evidence: warn: a=F b=F -> T contradicts its expression
+
+    """
+}
+
+test "distrusting a rig hides none of its failures" {
+  var campaign = Campaign.new(small_plan("a", ["r0 air"], ["T0 air T", "T1 air F"]), ["r1"])
+  cut_short = Label { ..saved_on_r1("T0", passed: false), cut_short: "it timed out" }
+  campaign.take_in(cut_short, trace_text("T0", "T=F", passed: false))
+  campaign.take_in(saved_on_r1("T1", false, "B6"), trace_text("T1", "", false, "B6"))
+  campaign.take_in(saved_on_r1("T2", passed: false), trace_text("T2", "", passed: false))
+  expect render(campaign).ends_with("""
+    Tests
+      T0: FAILED on r1
+      T1: still waiting
+
+    Warnings
+      T1 on r1: it failed on the wrong build, "B6"
+      T2 on r1: it failed, and is no longer in the plan
+
+    """)
 }
