@@ -1,22 +1,24 @@
-// mcdc PLAN --driver PROGRAM [--timeout TIME] [--results DIR]
+// mcdc PLAN --driver PROGRAM [--timeout TIME] [--results DIR] [--distrust RIG]...
 import cli
 import exec
 import io
+import json
 import sockets
 import system
 import ./campaign { Campaign }
 import ./driver { Driver }
-import ./plan
+import ./plan { Plan }
 import ./report
 import ./results { Folder }
 import ./runner
 
 // Runs tests on rigs until every condition has been shown to change its decision's outcome.
 data Options {
-  plan: cli.File,       // the decisions, rigs and candidate tests, as JSON
-  driver: cli.Setting,  // the program that configures a rig and runs a test on it
-  timeout: Timeout?,    // stop a driver that takes longer than this, such as 90m
-  results: cli.File?,   // save the results in this folder, and carry on from those that it has
+  plan: cli.File,        // the decisions, rigs and candidate tests, as JSON
+  driver: cli.Setting,   // the program that configures a rig and runs a test on it
+  timeout: Timeout?,     // stop a driver that takes longer than this, such as 90m
+  results: cli.File?,    // save the results in this folder, and carry on from those that it has
+  distrust: List<Text>,  // give this rig no job, and set its saved results aside
 }
 
 type Timeout = Duration where it > 0s, "must be more than 0s"
@@ -25,7 +27,8 @@ Options is cli.Cli {
   plan as "PLAN",
   driver as "--driver PROGRAM",
   timeout as "--timeout TIME",
-  results as "--results DIR"
+  results as "--results DIR",
+  distrust as "--distrust RIG"
 }
 
 table Exit     | code: u8 {
@@ -60,6 +63,10 @@ claim before exec.run(_, _, _, max_output_bytes, _, _) { max_output_bytes <= 1 <
 
 fn give_up(exit: Exit, message: Str) -> u8 {
   io.report(exit.code, "mcdc: {system.unquoted_line(message)}")
+}
+
+fn is_known_rig(name: Str, plan: Plan, folder: Folder?) -> Bool {
+  plan.rigs.any(rig => rig.name == name) or folder is some(saved) and saved.rigs.has(name)
 }
 
 fn main() -> u8 {
@@ -103,7 +110,7 @@ fn main() -> u8 {
   rig_driver = Driver { program: options.driver.setting(), timeout: options.timeout else forever }
   rig_driver.check_exists() catch e { return give_up(:not_started, "the driver can't be run: {e}") }
 
-  var campaign = Campaign.new(parsed), folder: Folder? = none
+  var campaign = Campaign.new(parsed, options.distrust), folder: Folder? = none
   if options.results is some(given) {
     opened = results.open(given.path(), edit campaign) catch e {
       return match e {
@@ -114,6 +121,16 @@ fn main() -> u8 {
 
     io.print_error("mcdc: took in {opened.found.with_noun("saved result", "saved results")}")
     folder = opened
+  }
+
+  // A typing slip would leave the rig that was meant in use, and its runs in the evidence.
+  unknown = options.distrust.filter(name => not is_known_rig(name, campaign.plan, folder))
+  if not unknown.is_empty() {
+    names = unknown.map(name => json.quote(name)).join(" or ")
+    return give_up(
+      :not_started,
+      "--distrust: neither the plan nor a saved result has a rig named {names}",
+    )
   }
 
   // Rig time is scarce, so what has been shown is reported even if the campaign is interrupted.

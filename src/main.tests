@@ -415,6 +415,13 @@ fn unreliable_driver(_name: Str) -> u8 {
   if manner.ending is :errs { 1 } else { 0 }
 }
 
+// air1 is half of both pairs, and each of them has two candidates for its other half.
+fn shown_by(passed: [Text]) -> Int {
+  [["air2", "sea2"], ["sea1", "ice1"]].count(
+    partners => passed.has("air1") and partners.any(partner => passed.has(partner))
+  )
+}
+
 test "however drivers end, each verdict is final and the report agrees with the rigs' log" (
   manners: Manners,
 ) with scenarios {
@@ -445,12 +452,7 @@ test "however drivers end, each verdict is final and the report agrees with the 
       }
     }
 
-    // air1 is half of both pairs, and each of them has two candidates for its other half.
-    passed = runs.filter(run => run.has_passed()).map(run => run.test)
-    shown = [["air2", "sea2"], ["sea1", "ice1"]].count(
-      partners => passed.has("air1") and partners.any(partner => passed.has(partner))
-    )
-
+    shown = shown_by(runs.filter(run => run.has_passed()).map(run => run.test))
     expect ended.stdout.starts_with("Build B7: {shown} of 2 conditions shown")
     expect ended.exit_code == if shown == 2 { 0 } else { 1 }
     expect not ended.stdout.contains("still waiting") and not ended.stdout.contains("interrupted")
@@ -651,5 +653,80 @@ test "whenever mcdc is killed or its disk fails, no result that has counted is l
     power_loss()
     expect saved_files().first_items(files.size) == files
     expect run_command(saving).stdout == second.stdout
+  })
+}
+
+test "a distrusted rig is left alone and its results set aside, but only while it's named"
+    with scenarios {
+  with_lab(["r0 air ice", "r1 sea"], () => {
+    first = run_command(saving)
+    (jobs, files) = (Rigs.jobs(), saved_files())
+    second = run_command("{saving} --distrust r1")
+    expect second.exit_code == 0 and second.stderr.starts_with("mcdc: took in 3 saved results\n")
+    expect second.stdout.contains("a=T b=F -> F  (ice1 on r0)")
+    expect second.stdout.contains("sea1: set aside, as r1 is distrusted")
+    expect Rigs.jobs()[jobs.size..] == ["configure r0 ice", "run r0 ice1"]
+    expect saved_files().size == 4 and saved_files().first_items(3) == files
+
+    expect run_command(saving).stdout.cut_text("  ice1: ").0 == first.stdout.cut_text("  ice1: ").0
+  })
+}
+
+test "a rig can be distrusted with no folder, and so can every rig" with scenarios {
+  with_lab(["r0 air ice", "r1 sea"], () => {
+    ended = run_command("--distrust r0 --distrust r1 --distrust r0 {command}")
+    expect ended.exit_code == 1 and Rigs.jobs().is_empty()
+    expect ended.stdout.count("has no result, as no rig could run it") == 5
+  })
+}
+
+test "no rig is touched if a distrusted one is unknown" with scenarios {
+  with_lab(["r0 air sea ice"], () => {
+    ended = run_command("{each(command, saving)} --distrust R0 --distrust r0 --distrust r")
+    expect ended.exit_code == 2 and ended.stdout.is_empty() and Rigs.jobs().is_empty()
+    expect ended.stderr.ends_with(`a saved result has a rig named "R0" or "r"` + "\n")
+  })
+}
+
+test "any saved result makes its rig known, though both it and its test have left the plan"
+    with scenarios {
+  with_lab(["r0 air sea ice"], () => {
+    write_file("plan.json", plan_text("a", ["r0 air"], ["air1 air T"]))
+    (passed, build) = each((true, "B7"), (false, "B7"), (false, "B6"))
+    Rigs.set_reply("r0", "air1", trace_text("air1", "T=T", passed, build))
+    _ = run_command(saving)
+    write_file("plan.json", plan_text("a", ["r1 air"], []))
+    ended = run_command("{saving} --distrust r0")
+    expect ended.exit_code == 1 and ended.stdout.contains("air1 on r0: it failed") == not passed
+    expect run_command("{command} --distrust r0").exit_code == 2
+  })
+}
+
+test "however drivers ended, distrusting a rig hides its evidence and none of its failures" (
+  manners: Manners,
+) with scenarios {
+  with_driver(["r0 air sea ice", "r1 air sea", "r2 air ice"], unreliable_driver, () => {
+    Runs.set_manners(manners)
+    _ = run_command("{saving} --timeout 15m")
+    (runs, jobs, files) = (Runs.all(), Rigs.jobs(), saved_files())
+    Runs.set_manners([])
+    rig = runs[manners.size % runs.size].rig
+    report = run_command("{saving} --distrust {rig}").stdout
+    expect not Rigs.jobs()[jobs.size..].any(job => job.contains(" {rig} "))
+    expect saved_files().first_items(files.size) == files
+
+    own = runs.filter(run => run.rig == rig)
+    expected = own.filter_map(run => {
+      if run.has_passed() { return "  {run.test}: set aside, as {rig} is distrusted" }
+      if run.has_failed() { return "  {run.test}: FAILED on {rig}" }
+      if not run.has_failed_elsewhere() { return none }
+      "  {run.test} on {rig}: it failed on the wrong build, \"B6\""
+    })
+
+    citing = report.lines().filter(line => line.contains(" {rig}")).map(line => Text(line))
+    expect citing.sorted() == expected.sorted()
+
+    trusted = Runs.all().filter(run => run.has_passed() and run.rig != rig).map(run => run.test)
+    expect report.starts_with("Build B7: {shown_by(trusted)} of 2 conditions shown")
   })
 }

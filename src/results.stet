@@ -5,8 +5,13 @@ import json
 import ./campaign { Campaign }
 import ./result_file { Label }
 
-// `found` is how many results it had when it was opened.
-pub type Folder { path: Path, lock: io.Lock, pub readonly found: Size }
+// `found` is how many results it had when it was opened, and `rigs` are the rigs that gave them.
+pub type Folder {
+  path: Path,
+  lock: io.Lock,
+  pub readonly found: Size,
+  pub readonly rigs: Set<Text>,
+}
 
 pub data Refusal { message: Text }
 
@@ -14,6 +19,7 @@ pub data Refusal { message: Text }
 pub fn open(path: Path, edit campaign: Campaign) -> Folder fails Refusal | io.Error {
   proved require campaign.is_idle()
   claim identical(campaign.plan, old campaign.plan) and identical(campaign.rigs, old campaign.rigs)
+  claim campaign.evidence.distrusted == old campaign.evidence.distrusted
 
   // Rules 9 and 11: no result is skipped, even if it can't be read.
   claim if succeeds { take_in.calls.size == result.found and take_in never failed }
@@ -25,15 +31,17 @@ pub fn open(path: Path, edit campaign: Campaign) -> Folder fails Refusal | io.Er
 
   // If one is missing, it may have been a failure, so reading it has to fail.
   found = io.list_names(path).count(name => is_result(name))
-  for number in 1..=found { take_in(edit campaign, path, number) }
+  var rigs = Set<Text>()
+  for number in 1..=found { rigs.add(take_in(edit campaign, path, number).rig) }
 
   check_writable(path)
-  Folder { path, lock, found }
+  Folder { path, lock, found, rigs }
 }
 
-fn take_in(edit campaign: Campaign, folder: Path, number: Size) {
+fn take_in(edit campaign: Campaign, folder: Path, number: Size) -> Label {
   proved require campaign.is_idle()
   claim identical(campaign.plan, old campaign.plan) and identical(campaign.rigs, old campaign.rigs)
+  claim campaign.evidence.distrusted == old campaign.evidence.distrusted
   claim if succeeds { Campaign.take_in returned _ }
 
   path = file_path(folder, number)
@@ -52,6 +60,8 @@ fn take_in(edit campaign: Campaign, folder: Path, number: Size) {
   campaign.take_in(label, output) catch _ {
     fail damage(path, "it's a second verdict for {label.test}")
   }
+
+  label
 }
 
 fn damage(path: Path, reason: Str) -> Refusal {
