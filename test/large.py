@@ -54,43 +54,50 @@ started = time.time()
 ended = subprocess.run(command, capture_output=True, text=True)
 elapsed = time.time() - started
 
-setup_of, loaded, observers = {test["name"]: test["setup"] for test in tests}, {}, {}
+setup_of = {test["name"]: test["setup"] for test in tests}
 jobs = [line.split() for line in open("jobs")]
-for verb, rig, subject in jobs:
-    if verb == "configure":
-        loaded[rig] = subject
-        continue
-    assert loaded[rig] == setup_of[subject], f"{subject} ran in the wrong setup"
-    for vector in counted[subject]:
-        observers.setdefault(vector, set()).add(subject)
+HALF = r"    (.*) -> ([TF])  \((\w+) on \w+\)\n"
 
 
 def deciding(d, v):
     return {(d, at) for at in range(5) if outcome(d, v) != outcome(d, flip(v, at))}
 
 
-shown = {
-    (d, at)
-    for (d, v), names in observers.items()
-    for _, at in deciding(d, v)
-    if (d, flip(v, at)) in observers and len(names | observers[d, flip(v, at)]) > 1
-}
+def check_report(ended, jobs):
+    """Returns the conditions that these jobs show, which have to be just those that are reported."""
+    loaded, observers = {}, {}
+    for verb, rig, subject in jobs:
+        if verb == "configure":
+            loaded[rig] = subject
+            continue
+        assert loaded[rig] == setup_of[subject], f"{subject} ran in the wrong setup"
+        for vector in counted[subject]:
+            observers.setdefault(vector, set()).add(subject)
 
-HALF = r"    (.*) -> ([TF])  \((\w+) on \w+\)\n"
-reported = set()
-for d, condition, *halves in re.findall(r"  d(\d+): (\w)\n" + HALF + HALF, ended.stdout):
-    d, at = int(d), NAMES.index(condition)
-    first, second = (tuple(word[-1] == "T" for word in text.split()) for text in halves[::3])
-    assert second == flip(first, at) and halves[1] != halves[4] and halves[2] != halves[5]
-    assert halves[2] in observers[d, first] and halves[5] in observers[d, second]
-    reported.add((d, at))
+    shown = {
+        (d, at)
+        for (d, v), names in observers.items()
+        for _, at in deciding(d, v)
+        if (d, flip(v, at)) in observers and len(names | observers[d, flip(v, at)]) > 1
+    }
 
-assert reported == shown, ended.stderr[-1000:]
-assert ended.returncode == (0 if len(shown) == 5 * DECISIONS else 1)
-dropped = re.findall(r"  (t\d+): dropped", ended.stdout)
-assert dropped and all(deciding(*vector) <= shown for name in dropped for vector in predicted[name])
-assert "still waiting" not in ended.stdout
+    reported = set()
+    for d, condition, *halves in re.findall(r"  d(\d+): (\w)\n" + HALF + HALF, ended.stdout):
+        d, at = int(d), NAMES.index(condition)
+        first, second = (tuple(word[-1] == "T" for word in text.split()) for text in halves[::3])
+        assert second == flip(first, at) and halves[1] != halves[4] and halves[2] != halves[5]
+        assert halves[2] in observers[d, first] and halves[5] in observers[d, second]
+        reported.add((d, at))
 
+    assert reported == shown, ended.stderr[-1000:]
+    assert ended.returncode == (0 if len(shown) == 5 * DECISIONS else 1)
+    dropped = re.findall(r"  (t\d+): dropped", ended.stdout)
+    assert dropped and all(deciding(*each) <= shown for name in dropped for each in predicted[name])
+    assert "still waiting" not in ended.stdout
+    return shown
+
+
+shown = check_report(ended, jobs)
 runs = sum(verb == "run" for verb, _, _ in jobs)
 print(f"{len(shown)} of {5 * DECISIONS} conditions shown by {runs} of {TESTS} tests,",
       f"with {len(jobs) - runs} reconfigurations, in {elapsed:.1f} s")
@@ -103,3 +110,18 @@ judged = set(re.findall(r"  (t\d+): (?:passed|FAILED)", ended.stdout))
 assert again.stdout.split("\nTests\n")[0] == ended.stdout.split("\nTests\n")[0]
 assert not os.path.exists("jobs") or judged.isdisjoint(line.split()[2] for line in open("jobs"))
 print(f"{again.stderr.splitlines()[0]}, and ended in {time.time() - started:.1f} s")
+
+# With a rig distrusted, just what the others have observed is shown, and every failure is kept.
+if os.path.exists("jobs"):
+    jobs += [line.split() for line in open("jobs")]
+open("jobs", "w").close()
+started = time.time()
+without = subprocess.run(command + ["--distrust", "r0"], capture_output=True, text=True)
+elapsed = time.time() - started
+new_jobs = [line.split() for line in open("jobs")]
+assert new_jobs and all(rig != "r0" and subject not in judged for _, rig, subject in new_jobs)
+shown = check_report(without, [job for job in jobs if job[1] != "r0"] + new_jobs)
+set_aside = re.findall(r"  (t\d+): set aside, as r0 is distrusted", without.stdout)
+assert set_aside and set_aside == re.findall(r"  (t\d+): passed on r0", again.stdout)
+assert set(re.findall(r".*(?:FAILED|it failed).*", again.stdout)) <= set(without.stdout.splitlines())
+print(f"{len(shown)} shown with {len(set_aside)} tests set aside, in {elapsed:.1f} s")

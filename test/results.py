@@ -1,6 +1,6 @@
 #!/usr/bin/env python3
 """Carries campaigns on through the built program, with real drivers, files and kills."""
-import json, os, resource, signal, subprocess, time
+import json, os, re, resource, signal, subprocess, time
 from pathlib import Path
 
 COMMAND = [os.environ["PROGRAM"], "plan.json", "--driver", "sh"]
@@ -13,18 +13,18 @@ def values(test):
     return {"a": test[0] == "t", "b": test[1] == "t"}
 
 
-def write_plan(tests, rig="r1", build="fwc-1", decisions=(D,)):
+def write_plan(tests, rigs=("r1",), build="fwc-1", decisions=(D,)):
     Path("plan.json").write_text(json.dumps({
         "build": build,
         "decisions": decisions,
-        "rigs": [{"name": rig, "setups": ["s"]}],
-        "tests": [{"name": name, "setup": "s", "seconds": 900 if name == "tf3" else 60,
+        "rigs": [{"name": rig, "setups": ["s"]} for rig in rigs],
+        "tests": [{"name": name, "setup": "s", "seconds": 900 if name in ("tf3", "tt2") else 60,
                    "predicts": [{"decision": "d", "values": values(name)}]} for name in tests],
     }))
 
 
 def write_trace(rig, name, x=None, **fields):
-    seen = [{"decision": "d", "values": values(name), "outcome": name == "tt"}]
+    seen = [{"decision": "d", "values": values(name), "outcome": name.startswith("tt")}]
     if x is not None:
         seen.append({"decision": "e", "values": {"x": x}, "outcome": x})
     trace = {"test": name, "build": "fwc-1", "passed": True, "evaluations": seen, **fields}
@@ -93,7 +93,7 @@ refused = expect_report(2, "")
 assert "fwc-1" in refused.stderr and "fwc-2" in refused.stderr
 
 # The failed test gets no second chance on a new rig, but a new test runs.
-write_plan(["tt", "ft", "tf", "tf2", "tf3"], rig="r2")
+write_plan(["tt", "ft", "tf", "tf2", "tf3"], rigs=["r2"])
 write_driver()
 write_trace("r2", "tf")
 write_trace("r2", "tf2", x=False)
@@ -122,7 +122,7 @@ Warnings
 """)
 
 # A decision comes, and two tests go.
-write_plan(["tt", "tf2", "tf3"], rig="r2", decisions=(D, E))
+write_plan(["tt", "tf2", "tf3"], rigs=["r2"], decisions=(D, E))
 write_driver("exit 9", "exit 9")
 expect_report(1, """\
 Build fwc-1: 2 of 3 conditions shown
@@ -252,3 +252,134 @@ write_trace("r1", "ft")
 ended = run(4, preexec_fn=lambda: resource.setrlimit(resource.RLIMIT_FSIZE, (50_000, 50_000)))
 assert "tt: passed on r1\n  ft: still waiting" in ended.stdout and "can't be saved" in ended.stderr
 assert run(1).stderr.startswith("mcdc: took in 0 saved results\n")
+
+# r1 turns out to be out of calibration, after its runs have got tt2 dropped.
+begin("distrust")
+write_plan(["tt", "ft"])
+write_trace("r1", "tt", x=True)
+write_trace("r1", "ft")
+expect_report(1, """\
+Build fwc-1: 1 of 2 conditions shown
+
+Evidence pairs
+  d: a
+    a=T b=T -> T  (tt on r1)
+    a=F b=T -> F  (ft on r1)
+
+Conditions lacking a pair
+  d: b
+    a=T b=T -> T  (tt on r1)
+    another test has to observe a=T b=F -> F
+
+Tests
+  tt: passed on r1
+  ft: passed on r1
+
+Warnings
+  tt on r1: not evidence: the plan has no decision named "e"
+""")
+
+write_plan(["tt", "ft", "tf", "tt2"], rigs=["r2"])
+write_trace("r2", "tf")
+write_trace("r2", "tt2")
+trusting = expect_report(0, """\
+Build fwc-1: 2 of 2 conditions shown
+
+Evidence pairs
+  d: a
+    a=T b=T -> T  (tt on r1)
+    a=F b=T -> F  (ft on r1)
+  d: b
+    a=T b=T -> T  (tt on r1)
+    a=T b=F -> F  (tf on r2)
+
+Tests
+  tt: passed on r1
+  ft: passed on r1
+  tf: passed on r2
+  tt2: dropped, as all that it was predicted to show is shown
+
+Warnings
+  tt on r1: not evidence: the plan has no decision named "e"
+""")
+
+write_plan(["tt", "ft", "tf", "tt2"], rigs=["r1", "r2"])
+for rig, name in [("r1", "tt2"), ("r2", "tt"), ("r2", "ft")]:
+    write_trace(rig, name)
+before = {path: path.read_bytes() for path in Path("saved").iterdir()}
+ended = expect_report(1, """\
+Build fwc-1: 1 of 2 conditions shown
+
+Evidence pairs
+  d: b
+    a=T b=F -> F  (tf on r2)
+    a=T b=T -> T  (tt2 on r2)
+
+Conditions lacking a pair
+  d: a
+    a=T b=T -> T  (tt2 on r2)
+    another test has to observe a=F b=T -> F
+
+Tests
+  tt: set aside, as r1 is distrusted
+  ft: set aside, as r1 is distrusted
+  tf: passed on r2
+  tt2: passed on r2
+""", SAVING + ["--distrust", "r1"])
+assert ended.stderr == "mcdc: took in 3 saved results\nr2: configuring s\nr2: running tt2\n"
+assert all(path.read_bytes() == contents for path, contents in before.items())
+
+# The option isn't saved.
+write_driver("exit 9", "exit 9")
+expect_report(0, re.sub("tt2: dropped.*", "tt2: passed on r2", trusting.stdout))
+
+write_plan(["tt", "ft", "tf", "tt2", "ft2"], rigs=["r2"])
+write_driver()
+write_trace("r2", "ft2")
+expect_report(1, """\
+Build fwc-1: 0 of 2 conditions shown
+
+Conditions lacking a pair
+  d: a
+    no passing test observed values at which it decides the outcome
+  d: b
+    no passing test observed values at which it decides the outcome
+
+Tests
+  tt: set aside, as r1 is distrusted
+  ft: set aside, as r1 is distrusted
+  tf: set aside, as r2 is distrusted
+  tt2: set aside, as r2 is distrusted
+  ft2: has no result, as no rig could run it
+""", SAVING + ["--distrust", "r1", "--distrust", "r2"])
+
+assert "r9" in expect_report(2, "", SAVING + ["--distrust", "r1", "--distrust", "r9"]).stderr
+
+# Only the distrusted rig has tf's setup.
+begin("distrust-no-folder")
+write_plan(["tt", "ft", "tf"], rigs=["r1", "r2"])
+plan = json.loads(Path("plan.json").read_text())
+plan["rigs"][0]["setups"].append("cold")
+plan["tests"][2]["setup"] = "cold"
+Path("plan.json").write_text(json.dumps(plan))
+for name in ["tt", "ft", "tf"]:
+    write_trace("r1", name)
+    write_trace("r2", name)
+expect_report(1, """\
+Build fwc-1: 1 of 2 conditions shown
+
+Evidence pairs
+  d: a
+    a=T b=T -> T  (tt on r2)
+    a=F b=T -> F  (ft on r2)
+
+Conditions lacking a pair
+  d: b
+    a=T b=T -> T  (tt on r2)
+    another test has to observe a=T b=F -> F
+
+Tests
+  tt: passed on r2
+  ft: passed on r2
+  tf: has no result, as no rig could run it
+""", COMMAND + ["--distrust", "r1"])
