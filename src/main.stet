@@ -75,6 +75,17 @@ fn main() -> u8 {
     any plan.parse(_) returned parsed { identical(parsed, given.plan) }
   }
 
+  // Rule 12: the campaign distrusts just the rigs that were named, and doesn't start after a slip.
+  claim before runner.run_campaign(given, _, saving_to) {
+    (any cli.read<Options>(_, _, _, _, _) returned asked {
+      given.evidence.distrusted == asked.distrust
+    })
+      and every name in given.evidence.distrusted {
+        (any rig in given.plan.rigs { rig.name == name })
+          or saving_to is some(saved) and saved.rigs.has(name)
+      }
+  }
+
   // The report and the exit code are both those of the campaign that was run.
   claim before io.write_stdout(text) {
     any runner.run_campaign(_, _, _) returned outcome {

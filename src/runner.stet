@@ -28,6 +28,9 @@ type Dispatcher {
   claim every method {
     if old @has_unsaved { @has_unsaved }
   }
+  claim every method {
+    @campaign.evidence.distrusted == old @campaign.evidence.distrusted
+  }
   claim every method except [halt, note_unsaved] { @is_halted == old @is_halted }
 
 // allow(slow-guard): `end_job` makes one pass over a trace that has just been parsed.
@@ -71,6 +74,9 @@ fn Dispatcher.take_job(edit self, rig: RigId) -> Job? {
   } else {
     result == @job_for(rig) and identical(self, old self)
   }
+
+  // Rule 12: a distrusted rig's task is never handed a job.
+  claim if @campaign.evidence.distrusted.has(@campaign.plan.rigs[rig].name) { result is none }
 
   if @is_halted {
     @campaign.withdraw_job(rig)
