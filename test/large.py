@@ -102,18 +102,22 @@ runs = sum(verb == "run" for verb, _, _ in jobs)
 print(f"{len(shown)} of {5 * DECISIONS} conditions shown by {runs} of {TESTS} tests,",
       f"with {len(jobs) - runs} reconfigurations, in {elapsed:.1f} s")
 
-# Carrying on gives the same pairs, and runs no test that has a verdict.
-os.remove("jobs")
+# Carrying on keeps the pairs, and runs no test that has a verdict. It may show more, since a rig
+# that gave up a setup gets a fresh chance.
+open("jobs", "w").close()
 started = time.time()
 again = subprocess.run(command, capture_output=True, text=True)
 judged = set(re.findall(r"  (t\d+): (?:passed|FAILED)", ended.stdout))
-assert again.stdout.split("\nTests\n")[0] == ended.stdout.split("\nTests\n")[0]
-assert not os.path.exists("jobs") or judged.isdisjoint(line.split()[2] for line in open("jobs"))
+new_jobs = [line.split() for line in open("jobs")]
+assert judged.isdisjoint(subject for _, _, subject in new_jobs)
+assert all(pair[0] in again.stdout for pair in re.finditer(r"  d.*\n" + HALF + HALF, ended.stdout))
+if not any(verb == "run" and counted[subject] for verb, _, subject in new_jobs):
+    assert again.stdout.split("\nTests\n")[0] == ended.stdout.split("\nTests\n")[0]
+jobs += new_jobs
+check_report(again, jobs)
 print(f"{again.stderr.splitlines()[0]}, and ended in {time.time() - started:.1f} s")
 
 # With a rig distrusted, just what the others have observed is shown, and every failure is kept.
-if os.path.exists("jobs"):
-    jobs += [line.split() for line in open("jobs")]
 open("jobs", "w").close()
 started = time.time()
 without = subprocess.run(command + ["--distrust", "r0"], capture_output=True, text=True)
