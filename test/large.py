@@ -107,6 +107,7 @@ print(f"{len(shown)} of {5 * DECISIONS} conditions shown by {runs} of {TESTS} te
 open("jobs", "w").close()
 started = time.time()
 again = subprocess.run(command, capture_output=True, text=True)
+elapsed = time.time() - started
 judged = set(re.findall(r"  (t\d+): (?:passed|FAILED)", ended.stdout))
 new_jobs = [line.split() for line in open("jobs")]
 assert judged.isdisjoint(subject for _, _, subject in new_jobs)
@@ -115,7 +116,7 @@ if not any(verb == "run" and counted[subject] for verb, _, subject in new_jobs):
     assert again.stdout.split("\nTests\n")[0] == ended.stdout.split("\nTests\n")[0]
 jobs += new_jobs
 check_report(again, jobs)
-print(f"{again.stderr.splitlines()[0]}, and ended in {time.time() - started:.1f} s")
+print(f"{again.stderr.splitlines()[0]}, and ended in {elapsed:.1f} s")
 
 # With a rig distrusted, just what the others have observed is shown, and every failure is kept.
 open("jobs", "w").close()
