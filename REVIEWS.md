@@ -68,8 +68,8 @@ Each of these was seen. They look deliberate, or are the library's way, but coul
    passed, and mcdc exited with 0 and no warning. A backup that's a little old would do the same.
 4. **A failure that isn't spelled as JSON gets a second chance.** With `"passed": "false"`,
    `"passed": 0`, Python's `'passed': False` or a trace in UTF-16, the test passed on another rig.
-   The report only says that a trace couldn't be read. So does a failure with `"build": "unknown"`
-   get one, though its warning does say that it failed.
+   The report only says that a trace couldn't be read. A failure with `"build": "unknown"` is also
+   run again, though its warning does say that it failed.
 5. **A tool that a failing driver leaves behind shares the rig.** The driver exited with 1 while its
    tool held the rig. The next two tests ran there meanwhile, and their passes counted.
 6. **A distrusted rig's failure is still listed as `FAILED on r1`,** where the ticket says "set
