@@ -1,10 +1,7 @@
 # Notes
 
 ## Open questions about the spec
-- **Should `--distrust` hide a failure that was saved from that rig?** The ticket lists each test
-  that the rig ran as set aside, and leaves out its warnings. For a failure that would break rules 8
-  and 11, which it doesn't name, so they win: the test is still listed as `FAILED on r1`, and the
-  warnings "it failed on the wrong build" and "it failed, and is no longer in the plan" stay.
+None.
 
 ## Rules that must always hold
 1. The two runs of an evidence pair differ in exactly that one condition, and in the outcome.
@@ -122,7 +119,8 @@
 - A rig's name has to match exactly, and may be given twice. Any saved result makes its rig's name
   known, even a failure on the wrong build or a pass of a test that has left the plan.
 - A test is listed as set aside if it passed on that rig, even if today's plan would drop it. If it
-  failed there, it's listed as failed, without its "not evidence" warnings.
+  failed there, it's listed as failed, without its "not evidence" warnings. The warnings "it failed
+  on the wrong build" and "it failed, and is no longer in the plan" stay.
 - A failure on the wrong build is no verdict, so its test isn't set aside, and may run on another
   rig.
 - A plan isn't refused because only a distrusted rig has some test's setup.
