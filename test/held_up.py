@@ -1,0 +1,154 @@
+#!/usr/bin/env python3
+"""Holds the built program up while real drivers run. The cases mostly wait, so they run at once."""
+import json, os, signal, subprocess, time
+from concurrent.futures import ThreadPoolExecutor
+from pathlib import Path
+
+SHOWN = """\
+Build B: 1 of 1 condition shown
+
+Evidence pairs
+  d: a
+    a=T -> T  (t on r1)
+    a=F -> F  (f on r1)
+
+Tests
+  t: passed on r1
+  f: passed on r1
+"""
+
+
+def trace(test, passed, evaluations=1):
+    """The verdict comes last, so it's lost unless all of the trace is read."""
+    seen = {"decision": "d", "values": {"a": test == "t"}, "outcome": test == "t"}
+    return json.dumps({"test": test, "build": "B", "evaluations": [seen] * evaluations, "passed": passed})
+
+
+class Lab:
+    """The tests t and f pass at once, unless they're given a script. f needs the last rig."""
+
+    def __init__(self, folder, rigs=("r1",), **scripts):
+        self.folder = Path(folder)
+        self.folder.mkdir()
+        self.write("plan.json", json.dumps({
+            "build": "B",
+            "decisions": [{"name": "d", "expression": "a"}],
+            "rigs": [{"name": rig, "setups": [rig]} for rig in rigs],
+            "tests": [{"name": name, "setup": rig, "predicts": [{"decision": "d", "values": {"a": a}}]}
+                      for name, rig, a in [("t", rigs[0], True), ("f", rigs[-1], False)]],
+        }))
+        self.write("configure", "")
+        self.write("run", 'touch "$2.began"; . "./$2.sh"')
+        for test in "tf":
+            self.write(test, trace(test, True))
+            self.write(f"{test}.sh", scripts.get(test, f"cat {test}"))
+
+    def write(self, name, text):
+        (self.folder / name).write_text(text + "\n")
+
+    def has(self, name):
+        return (self.folder / name).exists()
+
+    def wait_for(self, name):
+        deadline = time.monotonic() + 30
+        while not self.has(name):
+            assert time.monotonic() < deadline, f"{self.folder} has no {name}"
+            time.sleep(0.01)
+
+    def start(self, *options, stderr=subprocess.PIPE, ctrl_c=signal.SIG_DFL):
+        command = [os.environ["PROGRAM"], "plan.json", "--driver", "sh", *options]
+        self.process = subprocess.Popen(
+            command, cwd=self.folder, text=True, stdout=subprocess.PIPE, stderr=stderr,
+            preexec_fn=lambda: signal.signal(signal.SIGINT, ctrl_c))
+
+    def suspend(self, seconds):
+        self.process.send_signal(signal.SIGSTOP)
+        time.sleep(seconds)
+        self.process.send_signal(signal.SIGCONT)
+
+    def finish(self, code):
+        """Returns the report."""
+        try:
+            report, self.errors = self.process.communicate(timeout=60)
+        finally:
+            self.process.kill()
+        assert self.process.returncode == code, (self.folder, self.process.returncode, report)
+        return report
+
+
+def fill(pipe):
+    """Leaves no room in the pipe, as a paused pager would."""
+    with open(f"/proc/self/fd/{pipe}", "wb", buffering=0) as file:
+        os.set_blocking(file.fileno(), False)
+        while file.write(b"\n"):
+            pass
+
+
+def suspended(passed):
+    lab = Lab(f"suspended-{passed}", t="sleep 1; cat t")
+    lab.write("t", trace("t", passed, 40_000))
+    lab.start("--timeout", "5s")
+    lab.wait_for("t.began")
+    lab.suspend(6)
+    return lab
+
+
+def suspension_loses_no_pass():
+    assert suspended(True).finish(0) == SHOWN
+
+
+def suspension_loses_no_failure():
+    assert suspended(False).finish(1).endswith("Tests\n  t: FAILED on r1\n  f: passed on r1\n")
+
+
+def unread_errors_lose_no_failure():
+    # mcdc is held up as it tells of r2's fault.
+    lab = Lab("unread", ["r1", "r2"], t="until [ -e full ]; do sleep 0.05; done; sleep 1; cat t",
+              f="until [ -e full ]; do sleep 0.05; done; exit 1")
+    lab.write("t", trace("t", False, 40_000))
+    reader, writer = os.pipe()
+    lab.start("--timeout", "5s", stderr=writer)
+    lab.wait_for("t.began")
+    lab.wait_for("f.began")
+    fill(writer)
+    lab.write("full", "")
+    time.sleep(6)
+    os.read(reader, 1 << 20)
+    report = lab.finish(1)
+    assert "t: FAILED on r1" in report and "timed out" not in report, report
+
+
+def a_hang_is_still_stopped():
+    lab = Lab("hang", f="exec sleep 20")
+    lab.write("t", trace("t", False, 40_000))
+    lab.start("--timeout", "2s")
+    lab.wait_for("f.began")
+    lab.suspend(3)
+    assert lab.finish(1) == """\
+Build B: 0 of 1 condition shown
+
+Conditions lacking a pair
+  d: a
+    no passing test observed values at which it decides the outcome
+
+Tests
+  t: FAILED on r1
+  f: has no result, as no rig could run it
+
+Warnings
+  f on r1: couldn't run: it timed out
+"""
+
+
+CASES = [
+    suspension_loses_no_pass,
+    suspension_loses_no_failure,
+    unread_errors_lose_no_failure,
+    a_hang_is_still_stopped,
+]
+
+with ThreadPoolExecutor(len(CASES)) as pool:
+    errors = [(case.__name__, ended.exception())
+              for case, ended in [(case, pool.submit(case)) for case in CASES]]
+failed = [f"{name}: {error!r}" for name, error in errors if error]
+assert not failed, "\n" + "\n".join(failed)
