@@ -1,8 +1,8 @@
 // These tests run the real main on a simulated machine, against a fake driver and its rigs.
 import tasks
 import server/scenarios {
-  CommandResult, power_loss, read_file, run_command, set_disk_fault, start_command, wait,
-  write_file,
+  CommandResult, HostProcess, power_loss, read_file, run_command, set_disk_fault, start_command,
+  wait, write_file,
 }
 import ./samples { plan_text, trace_text }
 
@@ -14,6 +14,8 @@ shared port Rigs = FakeRigs {
   delay,
   is_hung,
   allow_kills,
+  set_held_up,
+  is_held_up,
   begin,
   end,
   reply,
@@ -30,6 +32,7 @@ type FakeRigs {
   setups: Map<Text, Text> = Map(),
   busy: Map<Text, Text> = Map(),
   are_kills_allowed: Bool = false,
+  is_mcdc_held_up: Bool = false,
   started: List<Text> = [],
 }
 
@@ -48,6 +51,10 @@ fn FakeRigs.delay(edit self, job: Str, time: Duration) { @delays[job] = time }
 
 // A driver that's killed never says that its job has ended, so no rig is then known to be busy.
 fn FakeRigs.allow_kills(edit self) { @are_kills_allowed = true }
+
+fn FakeRigs.set_held_up(edit self, is_held_up: Bool) { @is_mcdc_held_up = is_held_up }
+
+fn FakeRigs.is_held_up(self) -> Bool { @is_mcdc_held_up }
 
 fn FakeRigs.is_hung(self, job: Str) -> Bool { @hung.has(job) }
 
@@ -728,5 +735,77 @@ test "however drivers ended, distrusting a rig hides its evidence and none of it
 
     trusted = Runs.all().filter(run => run.has_passed() and run.rig != rig).map(run => run.test)
     expect report.starts_with("Build B7: {shown_by(trusted)} of 2 conditions shown")
+  })
+}
+
+type Seconds = u8 where it <= 6
+
+// mcdc runs freely for a while, and is then suspended.
+data HoldUp { after_ms: u8, length: Seconds }
+type HoldUps = List<HoldUp> where it.size <= 3
+
+// Returns how long the process was suspended in all.
+fn hold_up(process: HostProcess, hold_ups: [HoldUp]) -> Duration {
+  var total = 0s
+  for each in hold_ups {
+    wait(5ms * Int(each.after_ms))
+    process.signal(:stop)
+    Rigs.set_held_up(true)
+    wait(1s * Int(each.length))
+    Rigs.set_held_up(false)
+    process.signal(:cont)
+    total += 1s * Int(each.length)
+  }
+
+  total
+}
+
+// Left to itself, air1 takes 3 s. A simulated pipe never fills, so it twice waits for mcdc, as it
+// would to print a long trace.
+fn wordy_driver(_name: Str) -> u8 {
+  [verb, rig, subject] = Env.args() else panic("a driver gets three arguments")
+  _ = Rigs.begin(verb, rig, subject)
+  Rigs.end(rig)
+  if verb != "run" { return 0 }
+  if subject == "air1" {
+    for _ in 0..2 {
+      _ = tasks.sleep(1s)
+      while Rigs.is_held_up() { _ = tasks.sleep(50ms) }
+    }
+
+    _ = tasks.sleep(1s)
+  }
+
+  io.write_stdout(Rigs.reply(rig, subject)) catch _ { return 1 }
+  if Rigs.is_hung("after {subject}") { _ = tasks.sleep(100h) }
+  0
+}
+
+// air1 gives this verdict, and air2 passes.
+fn with_wordy_lab(passed: Bool, scene: fn()) {
+  with_driver(["r0 air sea ice"], wordy_driver, () => {
+    write_file("plan.json", plan_text("a", ["r0 air"], two_tests))
+    Rigs.set_trace("air1", "T=T", passed)
+    Rigs.set_trace("air2", "F=F", true)
+    scene()
+  })
+}
+
+test "however mcdc is held up, the report is the same, and a driver that hangs is stopped in time" (
+  hold_ups: HoldUps,
+  passed: Bool,
+  hangs: Bool,
+) with scenarios {
+  with_wordy_lab(passed, () => {
+    if hangs { Rigs.hang("after air1") }
+    undisturbed = run_command("{command} --timeout 3500ms")
+    expect undisturbed.stdout.contains("it timed out") == hangs
+
+    started = Clock.now()
+    process = start_command("{command} --timeout 3500ms")
+    held = hold_up(process, hold_ups)
+    limit = started + 3700ms + held
+    expect process.wait_for_exit(max(limit - Clock.now(), 100ms)) == undisturbed.exit_code
+    expect process.stdout() == undisturbed.stdout
   })
 }

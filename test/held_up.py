@@ -140,11 +140,49 @@ Warnings
 """
 
 
+def a_late_filter_has_its_second():
+    # The driver has exited, and what it left is about to print its trace.
+    lab = Lab("filter", t="(sleep 0.1; touch left; until [ -e held ]; do sleep 0.01; done; cat t) &")
+    lab.write("t", trace("t", False, 40_000))
+    lab.start()
+    lab.wait_for("left")
+    lab.process.send_signal(signal.SIGSTOP)
+    lab.write("held", "")
+    lab.suspend(2)
+    assert "t: FAILED on r1" in lab.finish(1)
+
+
+def a_stopping_driver_has_its_time():
+    lab = Lab("grace", t="trap 'touch stopping; sleep 1; cat t; exit' TERM; sleep 60 & touch ready; wait")
+    lab.write("t", trace("t", False, 40_000))
+    lab.start()
+    lab.wait_for("ready")
+    lab.process.send_signal(signal.SIGINT)
+    lab.wait_for("stopping")
+    lab.suspend(11)
+    assert "t: FAILED on r1" in lab.finish(-signal.SIGINT)
+
+
+def a_waiting_trace_is_read_before_its_driver_is_stopped():
+    lab = Lab("waiting", t="sleep 1; cat t")
+    lab.write("t", trace("t", False, 40_000))
+    lab.start()
+    lab.wait_for("t.began")
+    lab.process.send_signal(signal.SIGSTOP)
+    time.sleep(2)
+    lab.process.send_signal(signal.SIGINT)
+    lab.process.send_signal(signal.SIGCONT)
+    assert "t: FAILED on r1" in lab.finish(-signal.SIGINT)
+
+
 CASES = [
     suspension_loses_no_pass,
     suspension_loses_no_failure,
     unread_errors_lose_no_failure,
     a_hang_is_still_stopped,
+    a_late_filter_has_its_second,
+    a_stopping_driver_has_its_time,
+    a_waiting_trace_is_read_before_its_driver_is_stopped,
 ]
 
 with ThreadPoolExecutor(len(CASES)) as pool:
