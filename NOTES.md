@@ -1,7 +1,9 @@
 # Notes
 
 ## Open questions about the spec
-None.
+- **Should a driver's time run while it waits to write to an unread standard error?** It writes
+  there itself, so mcdc can't see that it's waiting. If mcdc has nothing to print meanwhile, it's
+  running freely, so the time counts and the driver can be timed out.
 
 ## Rules that must always hold
 1. The two runs of an evidence pair differ in exactly that one condition, and in the outcome.
@@ -23,6 +25,8 @@ None.
 12. No evidence pair uses a run from a distrusted rig, and that rig is never touched.
 13. A condition that the other rigs' runs show is reported as shown.
 14. Distrusting a rig changes no saved result.
+15. A failure that a driver prints in time is reported, and its test doesn't run again, however mcdc
+    is held up.
 
 ## Other rules
 - The two halves of a pair come from different tests. A test that evaluates a decision both ways
@@ -71,6 +75,9 @@ None.
   And if the plan has a condition named `passed`, that's what it means among an evaluation's values.
 - A job has no time limit without `--timeout`, so a driver that hangs holds up the campaign until
   it's interrupted.
+- A driver's time limits count only the time in which mcdc runs freely, and not while it's
+  suspended, blocked on standard error or busy with another rig's trace. Up to a quarter of a second
+  of each hold-up can go unnoticed, and less under a short limit.
 - A driver that prints more than 1 GiB is stopped, as if it had timed out.
 - Any other error, timeout or unreadable trace is a fault of the rig, which isn't given that test
   again and is reconfigured before its next one.
@@ -80,7 +87,9 @@ None.
 - A driver's standard error is passed on, and what `configure` prints is discarded. It has no
   terminal, so it can't ask for a password.
 - A driver that's stopped gets SIGTERM with its process group, and all that it started is killed
-  within 10 seconds. If a driver is killed, so is all that it started.
+  within 10 seconds. Hold-ups can stretch that to 20 seconds and one more of free time. If a driver
+  is killed, so is all that it started.
+- After Ctrl-C, a driver whose output keeps coming gets up to a second more before its SIGTERM.
 - A driver that exits by itself, even with an error, may leave a process running, such as a
   simulator. mcdc leaves it alone, and it's up to the driver that the process keeps off the rig.
 - A pass is a fault of the rig if something that the driver left running still holds its output

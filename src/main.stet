@@ -39,7 +39,7 @@ table Exit     | code: u8 {
   not_saved    | 4
 }
 
-claim never uses programs except [exec.run, exec.check_exists]
+claim never uses programs except [driver.run_process, exec.check_exists]
 
 // Rule 9: a file is only ever saved under a name that's free, apart from the one that tests the
 // folder.
@@ -51,15 +51,12 @@ claim never uses files except [
   io.lock,
   io.save_new,
   results.check_writable,
-  exec.run,
+  exec.start,
   exec.check_exists,
 ]
 
 // Rule 5: if a driver is killed or stopped, its job doesn't end while what it started is running.
-claim before exec.run(_, start, _, _, _, _) { start.group is :tree_until_exit | :tree(_) }
-
-// Running out of memory would lose the whole report, so only so much of a driver's output is kept.
-claim before exec.run(_, _, _, max_output_bytes, _, _) { max_output_bytes <= 1 << 30 }
+claim before exec.start(_, start) { start.group is :tree_until_exit | :tree(_) }
 
 fn give_up(exit: Exit, message: Str) -> u8 {
   io.report(exit.code, "mcdc: {system.unquoted_line(message)}")

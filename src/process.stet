@@ -1,0 +1,155 @@
+// Runs one driver process. This is `exec.run`, except that the driver's time limits are in free
+// time, so it isn't cut off for having had to wait for mcdc.
+part of driver
+
+import net
+import tasks
+import ./free_time
+
+// How long a driver that's being stopped has to leave its rig in a safe state.
+pub const stop_grace = 10s
+
+// A driver may leave a process running, but its trace is in doubt if that keeps the output open.
+const read_after_exit = 1s
+
+// A driver that's stuck printing is stopped here. That's room for some ten million evaluations.
+const max_trace_bytes = 1 << 30
+
+// The driver didn't start, was stopped, or left its output open.
+data Unfinished { reason: Text, output: List<u8> = [] }
+
+type Process {
+  child: exec.ChildId,
+  stream: net.ConnId?,  // Its standard output, until that has been read to its end.
+  output: List<u8> = [],
+  cut_off: Text? = none,  // Why it has to be stopped.
+}
+  claim @output.size <= max_trace_bytes
+
+fn run_process(command: Command, output: exec.Stdio, timeout: Duration) -> exec.RunResult {
+  claim exec.start.calls.size == 1
+
+  // Rule 2: how the driver ended is what the system said.
+  claim if succeeds and result.status is :exited(code) { exec.wait_for_end returned :exited(code) }
+
+  // Running out of memory would lose the whole report, so only so much of the output is kept.
+  claim if succeeds { result.complete and result.unchecked_output.size <= 1 << 30 }
+  claim if fails Unfinished { output: kept, .. } { kept.size <= 1 << 30 }
+
+  // A driver is often a script, and it's the script's tools that use the rig. So they end with a
+  // driver that's killed, and share the grace period of one that's stopped. But one that exits by
+  // itself may have meant to leave something running, such as a simulator.
+  options = exec.Start { output, error: :inherit, group: :tree_until_exit }
+  child = match exec.start(command, options) {
+    :started(started) => started
+    :not_runnable => fail unfinished(:not_runnable)
+    :failed(cause) => fail unfinished(:file(cause))
+  }
+
+  var process = Process { child: child.id(), stream: Exec.stream(child, :output) }
+  process.run(timeout)
+  is_whole = process.stream is none and not Exec.killed_leftovers(child)
+  if process.stream is some(stream) { Net.close(stream) }
+  ended = if Exec.has_ended(child) {
+    tasks.uncanceled(forever, () => exec.wait_for_end(child))
+  } else {
+    exec.StopResult.timed_out  // It has been killed, but is stuck.
+  }
+
+  if process.cut_off is some(reason) { fail Unfinished { reason, output: take process.output } }
+
+  status: exec.ExitStatus = match ended {
+    :exited(code) if is_whole => :exited(code)
+    :killed(signal) if is_whole => :killed(signal)
+    :exited(code) if code != 0 => fail unfinished(:exited(code), take process.output)
+    :killed(signal) => fail unfinished(:killed(signal), take process.output)
+    else => fail unfinished(:output_incomplete, take process.output)
+  }
+
+  exec.RunResult { status, unchecked_output: take process.output, complete: true }
+}
+
+fn unfinished(cause: exec.FailureCause, take output: List<u8> = []) -> Unfinished {
+  Unfinished { reason: "{cause}", output }
+}
+
+// Reads the driver's output until it has ended, or has been stopped.
+fn Process.run(edit self, timeout: Duration) {
+  (child, has_output) = (@child, @stream is not none)
+  @follow(() => wait_out_limits(child, has_output, timeout))
+
+  is_canceled = tasks.is_canceled()
+  tasks.uncanceled(forever, () => {
+    if is_canceled { @catch_up() }
+    if @is_over() { return }
+    if is_canceled { @cut_off = @cut_off else "it was stopped" }
+    if Exec.has_ended(child) { return }  // What it left running is left alone.
+
+    @cut_off = @cut_off else "it timed out"
+    @stop()
+  })
+}
+
+// Returns once the driver has had its time, or its output has had its second after the exit.
+fn wait_out_limits(child: exec.ChildId, has_output: Bool, timeout: Duration) {
+  tasks.cancel_when(
+    () => free_time.wait(timeout),
+    () => {
+      has_exited = has_output and Exec.wait_without_reaping(child) is :exited
+      free_time.wait(if has_exited { read_after_exit } else { forever })
+    },
+  )
+}
+
+fn Process.is_over(self) -> Bool { @stream is none and Exec.has_ended(@child) }
+
+// Reads until the output has closed and the driver has ended, or else until `limit` returns.
+fn Process.follow(edit self, limit: concurrent fn()) {
+  tasks.cancel_when(() => {
+    while @stream is some(stream) {
+      read = Net.read(stream, edit @output, 1 << 16)
+      is_too_large = @output.size > max_trace_bytes
+      @output.truncate(max_trace_bytes)
+      if is_too_large and @cut_off is none {
+        @cut_off = "it printed more than 1 GiB"
+        return
+      }
+
+      match read {
+        :ok(_) => {}
+        :closed => {
+          Net.close(stream)
+          @stream = none
+        }
+        else => return
+      }
+    }
+
+    _ = Exec.wait_without_reaping(@child)
+  }, limit)
+}
+
+// If Ctrl-C came during a hold-up, the driver may only be waiting for its trace to be read. So it
+// isn't stopped while that keeps coming, for up to a second.
+fn Process.catch_up(edit self) {
+  for _ in 0..10 {
+    had = @output.size
+    if @stream is not none { @follow(() => free_time.wait(100ms)) }
+    if @output.size == had { return }
+  }
+}
+
+fn Process.stop(edit self) {
+  _ = Exec.signal(@child, :term, true)
+  _ = Exec.signal(@child, :cont, true)  // It may have been suspended.
+
+  // After Ctrl-C mcdc has 30 s in all, so hold-ups can't put the kill off for long.
+  @follow(() => {
+    tasks.limit_waits(2 * stop_grace, () => free_time.wait(stop_grace - 1s))
+    free_time.wait(1s)
+  })
+
+  if @is_over() { return }
+  _ = Exec.signal(@child, :kill, true)
+  @follow(() => free_time.wait(stop_grace))
+}
