@@ -1,5 +1,5 @@
 #!/usr/bin/env python3
-"""Holds the built program up while real drivers run. The cases mostly wait, so they run at once."""
+"""Holds up or interrupts the built program while real drivers run."""
 import json, os, signal, subprocess, time
 from concurrent.futures import ThreadPoolExecutor
 from pathlib import Path
@@ -65,6 +65,11 @@ class Lab:
         self.process.send_signal(signal.SIGSTOP)
         time.sleep(seconds)
         self.process.send_signal(signal.SIGCONT)
+
+    def press_ctrl_c(self, times, apart):
+        for _ in range(times):
+            self.process.send_signal(signal.SIGINT)
+            time.sleep(apart)
 
     def finish(self, code):
         """Returns the report."""
@@ -175,6 +180,36 @@ def a_waiting_trace_is_read_before_its_driver_is_stopped():
     assert "t: FAILED on r1" in lab.finish(-signal.SIGINT)
 
 
+STOPPING = "mcdc: stopping, and drivers have up to 10 seconds\n"
+
+
+def slow_to_stop(folder, **options):
+    """Returns once f has printed its failure. It then takes five seconds to end."""
+    lab = Lab(folder, f="trap '' TERM; cat f; touch printed; sleep 5; touch slept")
+    lab.write("f", trace("f", False))
+    lab.start("--results", "saved", **options)
+    lab.wait_for("printed")
+    return lab
+
+
+def expect_failure_kept(lab):
+    report = lab.finish(-signal.SIGINT)
+    assert lab.has("slept") and "f: FAILED on r1" in report, report
+    lab.start("--results", "saved")
+    assert lab.finish(1) == report and lab.errors == "mcdc: took in 2 saved results\n"
+    return report
+
+
+def further_presses_change_nothing():
+    def report_after(presses):
+        lab = slow_to_stop(f"presses-{presses}")
+        lab.press_ctrl_c(presses, apart=1)
+        assert os.read(lab.process.stderr.fileno(), 1000).decode().endswith("running f\n" + STOPPING)
+        return expect_failure_kept(lab)
+
+    assert report_after(3) == report_after(1)
+
+
 CASES = [
     suspension_loses_no_pass,
     suspension_loses_no_failure,
@@ -183,8 +218,10 @@ CASES = [
     a_late_filter_has_its_second,
     a_stopping_driver_has_its_time,
     a_waiting_trace_is_read_before_its_driver_is_stopped,
+    further_presses_change_nothing,
 ]
 
+# The cases mostly wait, so they run at once.
 with ThreadPoolExecutor(len(CASES)) as pool:
     errors = [(case.__name__, ended.exception())
               for case, ended in [(case, pool.submit(case)) for case in CASES]]
