@@ -1,4 +1,5 @@
 // These tests run the real main on a simulated machine, against a fake driver and its rigs.
+import sockets
 import tasks
 import server/scenarios {
   CommandResult, HostProcess, power_loss, read_file, run_command, set_disk_fault, start_command,
@@ -807,5 +808,48 @@ test "however mcdc is held up, the report is the same, and a driver that hangs i
     limit = started + 3700ms + held
     expect process.wait_for_exit(max(limit - Clock.now(), 100ms)) == undisturbed.exit_code
     expect process.stdout() == undisturbed.stdout
+  })
+}
+
+// A test runs until it's told to stop, and gives its verdict 8 s later.
+fn careful_driver(name: Str) -> u8 {
+  [verb, rig, subject] = Env.args() else panic("a driver gets three arguments")
+  if verb != "run" { return fake_driver(name) }
+  _ = sockets.until_signal([:term], forever, () => tasks.sleep(forever))
+  _ = tasks.sleep(8s)
+  Console.print(Rigs.reply(rig, subject))
+  0
+}
+
+// Ctrl-C is pressed again after each of these times, in units of 10 ms, during a hold-up or not.
+data Press { after: u8, is_held_up: Bool }
+type Presses = List<Press> where it.size <= 3
+
+test "however often Ctrl-C is pressed, the drivers have their time and all is as after one press" (
+  presses: Presses,
+) with scenarios {
+  with_driver(["r0 air sea ice"], careful_driver, () => {
+    Rigs.set_trace("air1", "TT=T", false)
+    [once, again] = [[], presses].map(further => {
+      scenarios.remove_file("saved/result-000001.mcdc")
+      process = start_command(saving)
+      wait(12m)
+      process.signal(:int)
+      wait(10ms)
+      said = process.stderr()
+      for press in further {
+        if press.is_held_up { process.signal(:stop) }
+        wait(10ms * Int(press.after))
+        process.signal(:int)
+        if press.is_held_up { process.signal(:cont) }
+      }
+
+      expect process.wait_for_exit(11s) == 130
+      expect process.stderr() == said
+      (said, process.stdout(), saved_files())
+    }) else panic("there are two runs")
+
+    expect again == once and once.1.contains("air1: FAILED on r0") and once.2.size == 1
+    expect once.0.ends_with("mcdc: stopping, and drivers have up to 10 seconds\n")
   })
 }

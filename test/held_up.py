@@ -210,6 +210,69 @@ def further_presses_change_nothing():
     assert report_after(3) == report_after(1)
 
 
+def presses_during_a_hold_up_change_nothing():
+    # mcdc is held up as it tells of r2's fault, and so can't act on any of them.
+    lab = Lab("held-presses", ["r1", "r2"], t="cat t; touch printed; sleep 20",
+              f="until [ -e full ]; do sleep 0.05; done; touch fault; exit 1")
+    lab.write("t", trace("t", False))
+    reader, writer = os.pipe()
+    lab.start(stderr=writer)
+    lab.wait_for("printed")
+    lab.wait_for("f.began")
+    fill(writer)
+    lab.write("full", "")
+    lab.wait_for("fault")
+    time.sleep(1)
+    lab.press_ctrl_c(3, apart=0.5)
+    os.read(reader, 1 << 20)
+    assert "t: FAILED on r1" in lab.finish(-signal.SIGINT)
+
+
+def saying_so_holds_nothing_up():
+    reader, writer = os.pipe()
+    lab = slow_to_stop("unread-presses", stderr=writer)
+    fill(writer)
+    lab.press_ctrl_c(3, apart=0.5)
+    expect_failure_kept(lab)
+
+
+def presses_do_not_cut_the_report_short():
+    for presses_before in [1, 0]:
+        lab = Lab(f"report-{presses_before}", f="sleep 2; cat f")
+        plan = json.loads((lab.folder / "plan.json").read_text())
+        plan["decisions"] += [{"name": f"d{n}", "expression": "a"} for n in range(30_000)]
+        lab.write("plan.json", json.dumps(plan))
+        lab.start()
+        lab.wait_for("f.began")
+        lab.press_ctrl_c(presses_before, apart=0)
+        os.read(lab.process.stdout.fileno(), 1)
+        lab.press_ctrl_c(3, apart=0.5)
+        assert "Tests\n  t: passed on r1\n" in lab.finish(-signal.SIGINT)
+
+
+def the_limit_holds_even_if_mcdc_is_stuck():
+    reader, writer = os.pipe()
+    lab = Lab("limit", t="until [ -e full ]; do sleep 0.05; done; touch fault; exit 1")
+    lab.start(stderr=writer)
+    lab.wait_for("t.began")
+    fill(writer)
+    lab.write("full", "")
+    lab.wait_for("fault")
+    time.sleep(1)
+    pressed = time.monotonic()
+    lab.press_ctrl_c(2, apart=5)
+    lab.finish(-signal.SIGINT)
+    assert 29.5 < time.monotonic() - pressed < 34
+
+
+def ctrl_c_stays_ignored_in_a_background_job():
+    lab = Lab("ignored", t="sleep 1; cat t")
+    lab.start(ctrl_c=signal.SIG_IGN)
+    lab.wait_for("t.began")
+    lab.press_ctrl_c(2, apart=0.3)
+    assert lab.finish(0) == SHOWN and STOPPING not in lab.errors
+
+
 CASES = [
     suspension_loses_no_pass,
     suspension_loses_no_failure,
@@ -219,6 +282,11 @@ CASES = [
     a_stopping_driver_has_its_time,
     a_waiting_trace_is_read_before_its_driver_is_stopped,
     further_presses_change_nothing,
+    presses_during_a_hold_up_change_nothing,
+    saying_so_holds_nothing_up,
+    presses_do_not_cut_the_report_short,
+    the_limit_holds_even_if_mcdc_is_stuck,
+    ctrl_c_stays_ignored_in_a_background_job,
 ]
 
 # The cases mostly wait, so they run at once.
