@@ -26,7 +26,7 @@
 13. A condition that the other rigs' runs show is reported as shown.
 14. Distrusting a rig changes no saved result.
 15. A failure that a driver prints in time is reported, and its test doesn't run again, however mcdc
-    is held up.
+    is held up and however often Ctrl-C is pressed, within 30 seconds of the first press.
 
 ## Other rules
 - The two halves of a pair come from different tests. A test that evaluates a decision both ways
@@ -89,6 +89,11 @@
 - A driver that's stopped gets SIGTERM with its process group, and all that it started is killed
   within 10 seconds. Hold-ups can stretch that to 20 seconds and one more of free time. If a driver
   is killed, so is all that it started.
+- Drivers have to be stopped and their results saved within 30 seconds of Ctrl-C, SIGTERM or SIGHUP,
+  or mcdc ends with no report. The report then has as long as its reader takes. A first Ctrl-C that
+  comes while the report is being written gives it 30 seconds.
+- Only Ctrl-C gets the message that mcdc is stopping, which is dropped if standard error stays full
+  for some seconds. If Ctrl-C was being ignored when mcdc started, it still is.
 - After Ctrl-C, a driver whose output keeps coming gets up to a second more before its SIGTERM.
 - A driver that exits by itself, even with an error, may leave a process running, such as a
   simulator. mcdc leaves it alone, and it's up to the driver that the process keeps off the rig.

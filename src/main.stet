@@ -5,7 +5,9 @@ import io
 import json
 import sockets
 import system
+import tasks
 import ./campaign { Campaign }
+import ./ctrl_c
 import ./driver { Driver }
 import ./plan { Plan }
 import ./report
@@ -60,6 +62,12 @@ claim before exec.start(_, start) { start.group is :tree_until_exit | :tree(_) }
 
 fn give_up(exit: Exit, message: Str) -> u8 {
   io.report(exit.code, "mcdc: {system.unquoted_line(message)}")
+}
+
+// Returns what went wrong, if anything. Ctrl-C doesn't cut the report short.
+fn print_report(campaign: Campaign) -> io.Error? {
+  tasks.uncanceled(forever, () => io.write_stdout(report.render(campaign))) catch e { return e }
+  none
 }
 
 fn is_known_rig(name: Str, plan: Plan, folder: Folder?) -> Bool {
@@ -142,17 +150,20 @@ fn main() -> u8 {
   }
 
   // Rig time is scarce, so what has been shown is reported even if the campaign is interrupted.
-  (outcome, received) = sockets.until_signal(
-    [:int, :term, :hup],
-    driver.stop_grace + 20s,
-    () => runner.run_campaign(campaign, rig_driver, folder),
-  )
+  var interrupt = ctrl_c.take_over()
+  (outcome, received) = sockets.until_signal([:term, :hup], ctrl_c.stop_limit, () => {
+    interrupt.watch(() => runner.run_campaign(campaign, rig_driver, folder))
+  })
 
-  io.write_stdout(report.render(outcome.campaign)) catch e {
+  lost = interrupt.watch(() => print_report(outcome.campaign))
+  if lost is some(e) {
     return give_up(:report_lost, "the report is incomplete: {e}")
   }
 
   if outcome.has_unsaved { return Exit.not_saved.code }
-  if received is some(signal) { Signals.exit_with_signal(signal) }
+
+  // Of several signals, SIGTERM comes first and then Ctrl-C.
+  strongest = if interrupt.was_pressed and received != :term { :int } else { received }
+  if strongest is some(signal) { Signals.exit_with_signal(signal) }
   if report.is_complete(outcome.campaign) { Exit.all_shown.code } else { Exit.some_lacking.code }
 }

@@ -7,7 +7,7 @@ import tasks
 import ./free_time
 
 // How long a driver that's being stopped has to leave its rig in a safe state.
-pub const stop_grace = 10s
+const stop_grace = 10s
 
 // A driver may leave a process running, but its trace is in doubt if that keeps the output open.
 const read_after_exit = 1s
