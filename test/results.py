@@ -253,6 +253,48 @@ ended = run(4, preexec_fn=lambda: resource.setrlimit(resource.RLIMIT_FSIZE, (50_
 assert "tt: passed on r1\n  ft: still waiting" in ended.stdout and "can't be saved" in ended.stderr
 assert run(1).stderr.startswith("mcdc: took in 0 saved results\n")
 
+
+def begin_with_t_and_f(folder, before_f, f_passes):
+    begin(folder)
+    Path("plan.json").write_text(json.dumps({
+        "build": "B",
+        "decisions": [{"name": "d", "expression": "a"}],
+        "rigs": [{"name": "r1", "setups": ["s"]}],
+        "tests": [{"name": name, "setup": "s", "predicts": [{"decision": "d", "values": {"a": a}}]}
+                  for name, a in [("t", True), ("f", False)]],
+    }))
+    write_driver(run=f'if [ "$2" = f ]; then {before_f}; fi; cat "$1.$2"')
+    for name, a, passed in [("t", True, True), ("f", False, f_passes)]:
+        seen = [{"decision": "d", "values": {"a": a}, "outcome": a}]
+        trace = {"test": name, "build": "B", "passed": passed, "evaluations": seen}
+        Path(f"r1.{name}").write_text(json.dumps(trace))
+
+
+# While f runs, the folder's name comes to lead to another folder.
+for case, name, change, others in [
+    ("replaced", "saved", "mv saved old; mkdir saved", []),
+    ("copied", "saved", "mv saved old; cp -a old saved", ["result-000001.mcdc"]),
+    ("repointed", "current", "mkdir new; rm current; ln -s new current", []),
+]:
+    begin_with_t_and_f(case, change, f_passes=False)
+    if name == "current":
+        os.mkdir("old")
+        os.symlink("old", "current")
+    ended = expect_report(4, """\
+Build B: 0 of 1 condition shown
+
+Conditions lacking a pair
+  d: a
+    a=T -> T  (t on r1)
+    another test has to observe a=F -> F
+
+Tests
+  t: passed on r1
+  f: FAILED on r1
+""", COMMAND + ["--results", name])
+    assert "can't be saved" in ended.stderr
+    assert os.listdir(name) == others and os.listdir("old") == ["result-000001.mcdc"]
+
 # r1 turns out to be out of calibration, after its runs have got tt2 dropped.
 begin("distrust")
 write_plan(["tt", "ft"])
