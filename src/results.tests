@@ -1,3 +1,4 @@
+import file_details
 import system { FakeDisk }
 import ./samples { small_plan, trace_text }
 
@@ -107,4 +108,37 @@ test "a folder that can't be created, read or written isn't opened" {
   }
 
   expect open_folder() fails io.Error { .. }
+}
+
+// What someone may do to the name `saved`, or else a save.
+type Event = save | move_away | put_empty_folder | put_link_to_other | put_link_to_own | put_back
+type Events = List<Event> where it.size <= 8
+
+test "whatever becomes of its name, a result is saved in the folder that was opened, or not at all" (
+  events: Events,
+) {
+  folder = open_folder()
+  io.make_folders("other")
+  var is_in_place = true, is_named = true, count = 0
+  for event in events {
+    if event is :save {
+      number: Size? = folder.save(count, passed("T{count}"), "") catch _ { none }
+      if is_named { count += 1 }
+      expect number == if is_named { count } else { none }
+    } else {
+      if is_in_place { io.rename("saved", "own") } else { io.remove("saved") }
+      match event {
+        :put_empty_folder => io.make_folders("saved")
+        :put_link_to_other => file_details.make_symlink("other", "saved")
+        :put_link_to_own => file_details.make_symlink("own", "saved")
+        :put_back => io.rename("own", "saved")
+        :save | :move_away => {}
+      }
+
+      (is_in_place, is_named) = (event is :put_back, event is :put_back | :put_link_to_own)
+    }
+
+    own: Path = if is_in_place { "saved" } else { "own" }
+    expect io.list_names(own).size == count and Fs.files.size == count
+  }
 }
