@@ -27,6 +27,7 @@
 14. Distrusting a rig changes no saved result.
 15. A failure that a driver prints in time is reported, and its test doesn't run again, however mcdc
     is held up and however often Ctrl-C is pressed, within 30 seconds of the first press.
+16. A result is saved in the folder that mcdc opened, or the user is told that it can't be saved.
 
 ## Other rules
 - The two halves of a pair come from different tests. A test that evaluates a decision both ways
@@ -118,6 +119,8 @@
 - If a result can't be saved, no more jobs start, not even the test that a rig was being configured
   for. Those under way end, and their results are saved if they can be. The exit code is 4, even
   after Ctrl-C, but 3 if the report is lost too.
+- A result can't be saved if, as its save begins, the name that was given no longer leads to the
+  folder that mcdc opened. If that happens while the folder is being opened, it's refused.
 - The folder is refused, with exit code 2, if it has results for another build, is in use, can't be
   created, read or written, or has a damaged result. It has to be writable even if nothing is left
   to run. A second verdict for one of the plan's tests, as after mixing two folders, is damage.

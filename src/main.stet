@@ -47,11 +47,13 @@ claim never uses programs except [driver.run_process, exec.check_exists]
 // folder.
 claim never uses files except [
   io.read,
-  io.exists,
-  io.list_names,
-  io.make_folders,
-  io.lock,
-  io.save_new,
+  io.stat,
+  io.Folder.open_or_create,
+  io.Folder.lock,
+  io.Folder.list_names,
+  io.Folder.exists,
+  io.Folder.stat,
+  io.Folder.save_new,
   results.check_writable,
   exec.start,
   exec.check_exists,

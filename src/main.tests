@@ -559,6 +559,21 @@ test "if a result can't be saved, the jobs under way end and no more start" with
   })
 }
 
+test "a folder is refused if it's replaced while its results are being read" with scenarios {
+  with_lab(["r0 air sea ice"], () => {
+    _ = run_command(saving)
+    files = saved_files()
+    set_disk_fault(:stalled("saved/result-000002.mcdc"))
+    process = start_command(saving)
+    wait(1s)
+    set_disk_fault(:ok)
+    scenarios.main_host().run_function(() => io.rename("saved", "old"))
+    for at, text in files { write_file("saved/result-00000{at + 1}.mcdc", text) }
+    expect process.wait_for_exit(1m) == 2
+    expect process.stderr() == "mcdc: saved: the results folder has been moved or replaced\n"
+  })
+}
+
 test "Ctrl-C doesn't hide that a result couldn't be saved" with scenarios {
   with_lab(["r0 air sea ice"], () => {
     Rigs.set_trace("air1", "TT=T", false)

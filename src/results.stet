@@ -8,12 +8,19 @@ import ./result_file { Label }
 // `found` is how many results it had when it was opened, and `rigs` are the rigs that gave them.
 pub type Folder {
   path: Path,
+  opened: io.Folder,  // The path may come to lead elsewhere, so all changes go through this.
   lock: io.Lock,
   pub readonly found: Size,
   pub readonly rigs: Set<Text>,
 }
 
 pub data Refusal { message: Text }
+
+pub data Replaced {}
+
+Replaced is Shown {
+  fn text(self) -> LogLine { "the results folder has been moved or replaced" }
+}
 
 // Takes every saved result into the campaign, and keeps other invocations out of the folder.
 pub fn open(path: Path, edit campaign: Campaign) -> Folder fails Refusal | io.Error {
@@ -24,18 +31,21 @@ pub fn open(path: Path, edit campaign: Campaign) -> Folder fails Refusal | io.Er
   // Rules 9 and 11: no result is skipped, even if it can't be read.
   claim if succeeds { take_in.calls.size == result.found and take_in never failed }
 
-  io.make_folders(path)
-  lock = io.lock("{path}/", 0s) catch io.Error { reason: :busy, .. } {
+  opened = io.Folder.open_or_create(path)
+  lock = opened.lock(0s) catch io.Error { reason: :busy, .. } {
     fail Refusal { message: "{path}: another mcdc is using this folder" }
   }
 
   // If one is missing, it may have been a failure, so reading it has to fail.
-  found = io.list_names(path).count(name => is_result(name))
+  found = opened.list_names().count(name => is_result(name))
   var rigs = Set<Text>()
   for number in 1..=found { rigs.add(take_in(edit campaign, path, number).rig) }
 
   check_writable(path)
-  Folder { path, lock, found, rigs }
+
+  // Results are read by their paths, so they may have been another folder's.
+  if not leads_to(path, opened) { fail Refusal { message: "{path}: {Replaced {}}" } }
+  Folder { path, opened, lock, found, rigs }
 }
 
 fn take_in(edit campaign: Campaign, folder: Path, number: Size) -> Label {
@@ -78,17 +88,23 @@ fn check_writable(folder: Path) {
 // Saves the result that follows number `last`, and returns its own number once it's safely on disk.
 pub fn Folder.save(self, last: Size, label: Label, output: [u8]) -> Size {
   claim if succeeds {
-    any io.save_new(_, contents, _) returned _ {
+    any io.Folder.save_new(_, _, contents, _, _) returned _ {
       contents == result_file.encode(result, label, output)
     }
   }
 
+  if not leads_to(@path, @opened) { fail Replaced {} }
+
   // A save that failed at its last step may have left its result.
   var number = last + 1
-  while io.exists(file_path(@path, number)) { number += 1 }
+  while @opened.exists(file_name(number)) { number += 1 }
 
-  io.save_new(file_path(@path, number), result_file.encode(number, label, output))
+  @opened.save_new(file_name(number), result_file.encode(number, label, output))
   number
+}
+
+fn leads_to(path: Path, opened: io.Folder) -> Bool {
+  io.stat(path) is some(named) and opened.stat() is some(own) and named.is_same_file(own)
 }
 
 fn file_path(folder: Path, number: Size) -> Path { "{folder}/{file_name(number)}" }
