@@ -295,6 +295,14 @@ Tests
     assert "can't be saved" in ended.stderr
     assert os.listdir(name) == others and os.listdir("old") == ["result-000001.mcdc"]
 
+# A link that has the name of mcdc's own hidden file leads to a saved result.
+begin_with_t_and_f("planted", "ln -s result-000002.mcdc saved/.mcdc-write-check", f_passes=True)
+first = run(0)
+assert "took in 0 saved results" in first.stderr
+write_driver(run="exit 9")
+for _ in range(2):
+    assert "took in 2 saved results" in expect_report(0, first.stdout).stderr
+
 # r1 turns out to be out of calibration, after its runs have got tt2 dropped.
 begin("distrust")
 write_plan(["tt", "ft"])
