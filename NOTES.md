@@ -28,6 +28,7 @@
 15. A failure that a driver prints in time is reported, and its test doesn't run again, however mcdc
     is held up and however often Ctrl-C is pressed, within 30 seconds of the first press.
 16. A result is saved in the folder that mcdc opened, or the user is told that it can't be saved.
+17. Nothing that mcdc does changes a saved result.
 
 ## Other rules
 - The two halves of a pair come from different tests. A test that evaluates a decision both ways

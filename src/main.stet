@@ -43,8 +43,7 @@ table Exit     | code: u8 {
 
 claim never uses programs except [driver.run_process, exec.check_exists]
 
-// Rule 9: a file is only ever saved under a name that's free, apart from the one that tests the
-// folder.
+// Rule 17: a file is only ever saved under a name that's free, so never through a link.
 claim never uses files except [
   io.read,
   io.stat,
@@ -54,10 +53,13 @@ claim never uses files except [
   io.Folder.exists,
   io.Folder.stat,
   io.Folder.save_new,
-  results.check_writable,
+  io.Folder.remove,
   exec.start,
   exec.check_exists,
 ]
+
+// Rule 17: and only the name that tries out the folder is ever removed.
+claim before io.Folder.remove(_, name, _) { name == ".mcdc-write-check" }
 
 // Rule 5: if a driver is killed or stopped, its job doesn't end while what it started is running.
 claim before exec.start(_, start) { start.group is :tree_until_exit | :tree(_) }

@@ -142,3 +142,19 @@ test "whatever becomes of its name, a result is saved in the folder that was ope
     expect io.list_names(own).size == count and Fs.files.size == count
   }
 }
+
+test "no link in the folder gets a file changed or made" {
+  save_both()
+  Fs.files["saved/notes.txt"] = copy "mine".bytes
+  Fs.files["outside"] = copy "mine".bytes
+  target = each("result-000002.mcdc", "result-000009.mcdc", "notes.txt", "../outside", ".")
+  before = copy Fs.files
+  file_details.make_symlink(system.any_path(target), "saved/.mcdc-write-check")
+  folder = open_folder()
+  expect folder.found == 2 and Fs.files == before
+
+  // To go round this link would leave a folder that's refused, with no word of it.
+  file_details.make_symlink(system.any_path(target), "saved/result-000003.mcdc")
+  expect folder.save(2, passed("T2"), "") fails io.Error { reason: :exists, .. }
+  expect Fs.files == before
+}
