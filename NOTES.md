@@ -128,7 +128,8 @@
 - A gap among the numbered results is damage, since the lost one may be a failure. So a damaged
   result can't just be removed. Deleting the latest results goes unnoticed.
 - mcdc's own files there are `result-NNNNNN.mcdc` and the hidden ones that it writes on the way to a
-  save. An unfinished save is ignored, and all other files are left alone.
+  save. An unfinished save is ignored, and all other files are left alone. A link that's named
+  `.mcdc-write-check` is removed, and one that has the next result's name makes that save fail.
 - A driver that's inside the folder, as with `--results . --driver ./rig.sh`, is refused with
   "access is denied". Stet starts no program from a folder that mcdc may write to.
 - On a network disk, the folder's lock may keep out only an mcdc on the same machine.

@@ -50,7 +50,6 @@ claim never uses files except [
   io.Folder.open_or_create,
   io.Folder.lock,
   io.Folder.list_names,
-  io.Folder.exists,
   io.Folder.stat,
   io.Folder.save_new,
   io.Folder.remove,

@@ -41,7 +41,7 @@ pub fn open(path: Path, edit campaign: Campaign) -> Folder fails Refusal | io.Er
   var rigs = Set<Text>()
   for number in 1..=found { rigs.add(take_in(edit campaign, path, number).rig) }
 
-  check_writable(path)
+  check_writable(opened)
 
   // Results are read by their paths, so they may have been another folder's.
   if not leads_to(path, opened) { fail Refusal { message: "{path}: {Replaced {}}" } }
@@ -79,10 +79,11 @@ fn damage(path: Path, reason: Str) -> Refusal {
 }
 
 // This also syncs the folder, which a run that was killed at the end of a save may not have done.
-fn check_writable(folder: Path) {
-  probe: Path = "{folder}/.mcdc-write-check"
-  io.save(probe, "mcdc can write here\n")
-  io.remove(probe)
+fn check_writable(folder: io.Folder) {
+  probe = ".mcdc-write-check"
+  folder.remove(probe)  // If it's a link, only the link goes.
+  folder.save_new(probe, "mcdc can write here\n")
+  folder.remove(probe)
 }
 
 // Saves the result that follows number `last`, and returns its own number once it's safely on disk.
@@ -97,7 +98,7 @@ pub fn Folder.save(self, last: Size, label: Label, output: [u8]) -> Size {
 
   // A save that failed at its last step may have left its result.
   var number = last + 1
-  while @opened.exists(file_name(number)) { number += 1 }
+  while @opened.stat(file_name(number))?.kind == :file { number += 1 }
 
   @opened.save_new(file_name(number), result_file.encode(number, label, output))
   number
