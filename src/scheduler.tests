@@ -100,3 +100,23 @@ test "a campaign goes on to its end even if no test is ever preferred" {
   assign_jobs(edit campaign, no_prospects)
   expect campaign.is_idle() and campaign.evidence.pairs.size == 1
 }
+
+// One rig takes an hour to reconfigure. Each test is given with its time in seconds.
+fn timed_plan(tests: [(Text, Int)]) -> Plan {
+  var text = plan_text("a", ["r0 x y z"], tests.map(test => test.0[..]))
+  text = text.replace(`"setups"`, `"reconfigure_seconds":3600,"setups"`)
+  for (test, seconds) in tests {
+    name = `"name":"` + test.cut(' ').0 + `"`
+    text = text.replace(name, name + `,"seconds":` + "{seconds}")
+  }
+
+  plan.parse(text)
+}
+
+test "two tests that share a setup are charged one reconfiguration" {
+  (seconds, expected) = each((60, [2, 3]), (1859, [2, 3]), (1870, [0, 1]))
+  tests: [(Text, Int)] = [("xt x T", 60), ("yf y F", 60), ("zt z T", seconds), ("zf z F", seconds)]
+  campaign = as_predicted(timed_plan(tests))
+  expect campaign.evidence.runs.map(run => run.test) == expected
+  expect campaign.statuses.count(status => status is :dropped) == 2
+}
