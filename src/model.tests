@@ -170,6 +170,72 @@ fn Model.check(self, campaign: Campaign) {
   }
 }
 
+// Each rig that could take the test, with the seconds that it would add for the setup and the run.
+fn Model.ways_to_run(self, campaign: Campaign, test: Size) -> List<(Size, Int, Int)> {
+  if @judged.has(test) or campaign.statuses[test] is :dropped { return [] }
+  setup = @candidates[test].setup
+  var ways = List<(Size, Int, Int)>()
+  for rig, state in campaign.rigs {
+    if state.activity is :configuring(job) | :running(job) and job == test { return [(rig, 0, 0)] }
+    if not @can_run(rig, test) { continue }
+    coming = if state.activity is :configuring(job) { @candidates[job].setup } else { none }
+    is_ready = (coming else @setups.get(rig)) == setup
+    change = if is_ready { 0 } else { @benches[rig].reconfiguration.seconds }
+    ways.push((rig, change, @candidates[test].length.seconds))
+  }
+
+  ways
+}
+
+// Every way to complete a pair for this condition, as its seconds and the tests that it needs.
+fn Model.pairs_for(self, campaign: Campaign, decision: Size, mask: u8) -> List<(Int, List<Size>)> {
+  var pairs = List<(Int, List<Size>)>()
+  for test, candidate in @candidates {
+    for point in candidate.predicts {
+      if @decision_of(point) != decision or not @matters(point, mask) { continue }
+      other_half = Point { ..point, bits: point.bits ^ mask }
+      for (rig, change, run) in @ways_to_run(campaign, test) {
+        if @counted.any(each => @are_alike(each.1, other_half)) {
+          pairs.push((change + run, [test]))
+        }
+
+        for partner, other in @candidates {
+          if partner == test or not other.predicts.any(each => @are_alike(each, other_half)) {
+            continue
+          }
+
+          for (other_rig, other_change, other_run) in @ways_to_run(campaign, partner) {
+            is_shared = other_rig == rig and other.setup == candidate.setup
+            changes = if is_shared { change } else { change + other_change }
+            pairs.push((changes + run + other_run, [test, partner]))
+          }
+        }
+      }
+    }
+  }
+
+  pairs
+}
+
+fn Model.are_alike(self, a: Point, b: Point) -> Bool {
+  @decision_of(a) == @decision_of(b) and a.bits == b.bits
+}
+
+// The tests that are wanted for a condition are just the waiting ones in its cheapest pairs.
+fn Model.check_partners(self, campaign: Campaign, prospects: Prospects) {
+  wanted = prospects.wanted(campaign)
+  for decision in 0..@logics.size {
+    for position, mask in masks {
+      pairs = if @is_shown(decision, mask) { [] } else { @pairs_for(campaign, decision, mask) }
+      least = pairs.map(pair => pair.0).min()
+      cheapest = pairs.filter(pair => pair.0 == least).flat_map(pair => pair.1)
+      chosen = wanted.filter(each => each.helps.has(plan.Condition { decision, position }))
+      expect Set.of(chosen.map(each => each.test))
+        == Set.of(cheapest.filter(test => campaign.statuses[test] is :waiting))
+    }
+  }
+}
+
 fn Model.check_end(self, campaign: Campaign) {
   for test, status in campaign.statuses {
     if status is :waiting {
@@ -286,6 +352,7 @@ fn Model.play(edit self, steps: [Step]) {
   loop {
     // The scheduler's last resort is never needed.
     expect not campaign.is_stalled() or scheduler.preferred_move(campaign, prospects) is not none
+    @check_partners(campaign, prospects)
     scheduler.assign_jobs(edit campaign, prospects)
     @check(campaign)
     busy = List

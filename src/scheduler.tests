@@ -120,3 +120,22 @@ test "two tests that share a setup are charged one reconfiguration" {
   expect campaign.evidence.runs.map(run => run.test) == expected
   expect campaign.statuses.count(status => status is :dropped) == 2
 }
+
+type Place = x | y | z
+data Timed { setup: Place, value: Bool, minutes: u8 }
+type FewTimed = List<Timed> where it.size <= 6
+
+test "with one rig and one condition, no two tests would have taken less time" (tests: FewTimed) {
+  seconds = tests.map(test => 60 * Int(test.minutes) + 1)
+  campaign = as_predicted(timed_plan(List.filled_by(tests.size, id => {
+    ("T{id} {tests[id].setup.name} {if tests[id].value { "T" } else { "F" }}", seconds[id])
+  })))
+
+  spent = 3600 * campaign.reconfigurations + campaign.evidence.runs.sum(run => seconds[run.test])
+  for a, first in tests {
+    for b, second in tests {
+      changes = if first.setup == second.setup { 1 } else { 2 }
+      if first.value != second.value { expect spent <= 3600 * changes + seconds[a] + seconds[b] }
+    }
+  }
+}
