@@ -49,8 +49,9 @@
 - Every rig starts in an unknown setup, so it's configured before its first test.
 - The schedule is greedy, and not always the shortest. For each condition it runs the pair that
   would add the least rig time, and holds back the others until that falls through, even if a rig is
-  idle. A rig finishes its setup's wanted tests before it changes. It joins a setup that other rigs
-  have only if the work there would outlast its reconfiguration.
+  idle. Two tests that one rig can run in one setup are charged one reconfiguration. A rig finishes
+  its setup's wanted tests before it changes. It joins a setup that other rigs have only if the work
+  there would outlast its reconfiguration.
 - A job that has begun is allowed to end, even if it's no longer needed. After Ctrl-C, a test is
   reported as interrupted only if its run had begun.
 - A test that fails is never run again, even if its driver then exits with an error or hangs. The
