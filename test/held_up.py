@@ -55,11 +55,10 @@ class Lab:
             assert time.monotonic() < deadline, f"{self.folder} has no {name}"
             time.sleep(0.01)
 
-    def start(self, *options, stderr=subprocess.PIPE, ctrl_c=signal.SIG_DFL):
-        command = [os.environ["PROGRAM"], "plan.json", "--driver", "sh", *options]
+    def start(self, *options, stderr=subprocess.PIPE, launcher=()):
+        command = [*launcher, os.environ["PROGRAM"], "plan.json", "--driver", "sh", *options]
         self.process = subprocess.Popen(
-            command, cwd=self.folder, text=True, stdout=subprocess.PIPE, stderr=stderr,
-            preexec_fn=lambda: signal.signal(signal.SIGINT, ctrl_c))
+            command, cwd=self.folder, text=True, stdout=subprocess.PIPE, stderr=stderr)
 
     def suspend(self, seconds):
         self.process.send_signal(signal.SIGSTOP)
@@ -267,7 +266,7 @@ def the_limit_holds_even_if_mcdc_is_stuck():
 
 def ctrl_c_stays_ignored_in_a_background_job():
     lab = Lab("ignored", t="sleep 1; cat t")
-    lab.start(ctrl_c=signal.SIG_IGN)
+    lab.start(launcher=["sh", "-c", 'trap "" INT; exec "$@"', "sh"])
     lab.wait_for("t.began")
     lab.press_ctrl_c(2, apart=0.3)
     assert lab.finish(0) == SHOWN and STOPPING not in lab.errors
@@ -288,6 +287,9 @@ CASES = [
     the_limit_holds_even_if_mcdc_is_stuck,
     ctrl_c_stays_ignored_in_a_background_job,
 ]
+
+# If this script began with Ctrl-C ignored, mcdc mustn't inherit that.
+signal.signal(signal.SIGINT, signal.default_int_handler)
 
 # The cases mostly wait, so they run at once.
 with ThreadPoolExecutor(len(CASES)) as pool:
