@@ -143,7 +143,8 @@ fn Process.stop(edit self) {
   _ = Exec.signal(@child, :term, true)
   _ = Exec.signal(@child, :cont, true)  // It may have been suspended.
 
-  // After Ctrl-C mcdc has 30 s in all, so hold-ups can't put the kill off for long.
+  // After Ctrl-C mcdc has 30 s in all, so hold-ups mustn't put the kill off for long. But the last
+  // second is always free, so that a trace that's waiting is read.
   @follow(() => {
     tasks.limit_waits(2 * stop_grace, () => free_time.wait(stop_grace - 1s))
     free_time.wait(1s)
