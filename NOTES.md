@@ -8,29 +8,27 @@
 ## Rules that must always hold
 1. The two runs of an evidence pair differ in exactly that one condition, and in the outcome.
 2. Only what passing tests observed on the plan's build is evidence. A prediction never is.
-3. A condition is reported as lacking a pair only if the runs that count hold none.
+3. A condition is reported as shown whenever the trusted rigs' evidence holds a pair for it.
 4. A waiting test is dropped only when everything it was predicted to show is already shown.
 5. A rig does one thing at a time, and runs a test only in that test's setup. No test is on two rigs
    at once, or runs again after it has passed or failed.
 6. Unless it's interrupted or a result can't be saved, the command doesn't stop while a test that a
    trusted rig could run is waiting, and it doesn't go on forever.
 7. An expression that's written with C's operators is either read as C reads it, or refused.
-8. If a test's own trace says that it failed, on whatever build, the report says so.
-9. A result is safely on disk before it affects any job or the report, unless it can't be saved.
-   However mcdc is stopped, even killed, no saved result is lost or changed, and no test with a
-   saved verdict runs again.
+8. If a test's own trace says in time that it failed, on whatever build, the report says so. So does
+   every later report, once the failure is saved. However mcdc is held up, and however often Ctrl-C
+   is pressed within 30 seconds of the first press, no such failure is lost or gets its test run
+   again against rule 5.
+9. With `--results`, a result is safely in the folder that mcdc opened before it affects any job or
+   the report, or else the user is told that it can't be saved. Nothing that mcdc does loses or
+   changes a saved result, even if it's killed or a rig is distrusted, and no test with a saved
+   verdict runs again.
 10. A saved trace gives just the evidence that it would give if it came in now, or none while its
     rig is distrusted. A saved verdict never changes.
-11. A saved failure is in every later report.
-12. No evidence pair uses a run from a distrusted rig, and that rig is never touched.
-13. A condition that the other rigs' runs show is reported as shown.
-14. Distrusting a rig changes no saved result.
-15. A failure that a driver prints in time is reported, and its test doesn't run again, however mcdc
-    is held up and however often Ctrl-C is pressed, within 30 seconds of the first press.
-16. A result is saved in the folder that mcdc opened, or the user is told that it can't be saved.
-17. Nothing that mcdc does changes a saved result.
+11. No evidence pair uses a run from a distrusted rig, and that rig is never touched.
 
 ## Other rules
+- If an option is repeated, the last one wins, except that every `--distrust` counts.
 - The two halves of a pair come from different tests. A test that evaluates a decision both ways
   still needs a partner.
 - A test is "predicted to show" every condition that would change a decision's outcome if it alone

@@ -67,7 +67,7 @@ pub type Campaign {
   claim every rig, state in @rigs {
     if state.activity is :configuring(test) | :running(test) { is_able(@plan, rig, state, test) }
   }
-  // Rule 12: a distrusted rig never has a job.
+  // Rule 11: a distrusted rig never has a job.
   claim every rig, state in @rigs {
     if @evidence.distrusted.has(@plan.rigs[rig].name) { state.activity is :idle }
   }
@@ -319,7 +319,7 @@ pub fn Campaign.take_in(edit self, label: Label, output: [u8]) fails SecondVerdi
       and @plan.test_named(label.test) is some(test)
       and (old @statuses)[test] is :finished)
 
-  // Rule 11: a failure is on record, whatever has become of its test and its rig.
+  // Rule 8: a failure is on record, whatever has become of its test and its rig.
   claim if succeeds and not label.passed { @tells_of_failure(label.rig, label.test) }
 
   // A distrusted rig's result gives a warning only if that's how its failure is told of.

@@ -22,13 +22,13 @@ pub type Evidence {
 }
   // Rules 1 and 2: every pair is real.
   claim every condition, pair in @pairs { is_evidence(@build, @distrusted, @runs, condition, pair) }
-  // Rule 12: neither half of one is from a distrusted rig.
+  // Rule 11: neither half of one is from a distrusted rig.
   claim every _, pair in @pairs {
     every rig in @distrusted {
       @runs[pair.earlier.run].rig != rig and @runs[pair.later.run].rig != rig
     }
   }
-  // Rules 3 and 13: no pair is overlooked.
+  // Rule 3: no pair is overlooked.
   claim every condition: Condition, pair: Pair {
     if is_evidence(@build, @distrusted, @runs, condition, pair) { @pairs.has(condition) }
   }

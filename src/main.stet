@@ -43,7 +43,7 @@ table Exit     | code: u8 {
 
 claim never uses programs except [driver.run_process, exec.check_exists]
 
-// Rule 17: a file is only ever saved under a name that's free, so never through a link.
+// Rule 9: a file is only ever saved under a name that's free, so never through a link.
 claim never uses files except [
   io.read,
   io.stat,
@@ -57,7 +57,7 @@ claim never uses files except [
   exec.check_exists,
 ]
 
-// Rule 17: and only the name that tries out the folder is ever removed.
+// Rule 9: and only the name that tries out the folder is ever removed.
 claim before io.Folder.remove(_, name, _) { name == ".mcdc-write-check" }
 
 // Rule 5: if a driver is killed or stopped, its job doesn't end while what it started is running.
@@ -83,7 +83,7 @@ fn main() -> u8 {
     any plan.parse(_) returned parsed { identical(parsed, given.plan) }
   }
 
-  // Rule 12: the campaign distrusts just the rigs that were named, and doesn't start after a slip.
+  // Rule 11: the campaign distrusts just the rigs that were named, and doesn't start after a slip.
   claim before runner.run_campaign(given, _, saving_to) {
     (any cli.read<Options>(_, _, _, _, _) returned asked {
       given.evidence.distrusted == asked.distrust

@@ -202,7 +202,7 @@ fn test_lines(campaign: Campaign) -> List<Text> {
 }
 
 fn verdict(campaign: Campaign, run: Run) -> Text {
-  // Rules 8 and 11: distrusting a rig doesn't hide a failure.
+  // Rule 8: distrusting a rig doesn't hide a failure.
   if not run.passed { return "FAILED on {run.rig}" }
   if campaign.evidence.distrusts(run.rig) { return "set aside, as {run.rig} is distrusted" }
   observed = Set.of(run.evaluations.map(evaluation => evaluation.vector))

@@ -28,7 +28,7 @@ pub fn open(path: Path, edit campaign: Campaign) -> Folder fails Refusal | io.Er
   claim identical(campaign.plan, old campaign.plan) and identical(campaign.rigs, old campaign.rigs)
   claim campaign.evidence.distrusted == old campaign.evidence.distrusted
 
-  // Rules 9 and 11: no result is skipped, even if it can't be read.
+  // Rules 8 and 9: no result is skipped, even if it can't be read.
   claim if succeeds { take_in.calls.size == result.found and take_in never failed }
 
   opened = io.Folder.open_or_create(path)

@@ -75,7 +75,7 @@ fn Dispatcher.take_job(edit self, rig: RigId) -> Job? {
     result == @job_for(rig) and identical(self, old self)
   }
 
-  // Rule 12: a distrusted rig's task is never handed a job.
+  // Rule 11: a distrusted rig's task is never handed a job.
   claim if @campaign.evidence.distrusted.has(@campaign.plan.rigs[rig].name) { result is none }
 
   if @is_halted {
