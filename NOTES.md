@@ -1,9 +1,7 @@
 # Notes
 
 ## Open questions about the spec
-- **Should a driver's time run while it waits to write to an unread standard error?** It writes
-  there itself, so mcdc can't see that it's waiting. If mcdc has nothing to print meanwhile, it's
-  running freely, so the time counts and the driver can be timed out.
+There are none.
 
 ## Rules that must always hold
 1. The two runs of an evidence pair differ in exactly that one condition, and in the outcome.
