@@ -11,27 +11,25 @@ import ./trace { Trace }
 
 pub data Driver { program: Setting, timeout: Duration }
 
+// A rig that gives a result keeps its setup, unless the driver was cut short.
 pub data TestResult {
   trace: Trace,
   output: List<u8>,         // All that the driver printed.
-  cut_short: Text? = none,  // Why it didn't end by itself, which may leave its rig in any state.
+  cut_short: Text? = none,  // Why the driver was cut short, which may leave its rig in any state.
 }
 
-// The rig didn't do its job, so nothing is known about the test.
+// The rig didn't do its job, so it loses its setup, and nothing is known about the test.
 pub data Fault { message: Text }
 
 pub fn Driver.check_exists(self) { exec.check_exists("{@program} configure") }
 
 pub fn Driver.configure(self, rig: Str, setup: Str) {
-  claim succeeds == any run_process(_, _, _) returned ended { ended.status == :exited(0) }
+  claim succeeds == any run_process(_, _, _) returned ended { ended.ending == :exited(0) }
 
   command: Command = "{@program} configure {any_argument(rig)} {any_argument(setup)}"
-  ended = run_process(command, :discard, @timeout) catch e {
-    fail Fault { message: "couldn't configure {setup}: {e.reason}" }
-  }
-
-  if ended.status != :exited(0) {
-    fail Fault { message: "couldn't configure {setup}: it ended with code {ended.code()}" }
+  ending = run_process(command, :discard, @timeout).ending
+  if ending != :exited(0) {
+    fail Fault { message: "couldn't configure {setup}: {ending.describe()}" }
   }
 }
 
@@ -40,13 +38,7 @@ pub fn Driver.run(self, plan: Plan, rig: RigId, test: TestId) -> TestResult {
 
   // Rule 5: however the driver ends, a failure that it printed isn't taken for a fault of the rig.
   claim every run_process(_, _, _) returned ended {
-    if failed_trace(ended.unchecked_output, plan, test) is some(printed) {
-      succeeds and not result.trace.passed and result.trace.build == printed.build
-    }
-  }
-
-  claim every run_process(_, _, _) failed e {
-    if failed_trace(e.output, plan, test) is some(printed) {
+    if failed_trace(ended.output, plan, test) is some(printed) {
       succeeds and not result.trace.passed and result.trace.build == printed.build
     }
   }
@@ -54,49 +46,37 @@ pub fn Driver.run(self, plan: Plan, rig: RigId, test: TestId) -> TestResult {
   // Rule 2: a pass is just what the driver printed, and only if it then exited with 0.
   claim if succeeds and result.trace.passed {
     any run_process(_, _, _) returned ended {
-      ended.status == :exited(0) and trace.parse(ended.unchecked_output, plan, test) == result.trace
+      ended.ending == :exited(0) and trace.parse(ended.output, plan, test) == result.trace
     }
   }
 
   // Rule 3: and such a pass is never refused.
   claim every run_process(_, _, _) returned ended {
-    if ended.status == :exited(0)
-        and trace.parse(ended.unchecked_output, plan, test) returns printed {
+    if ended.ending == :exited(0) and trace.parse(ended.output, plan, test) returns printed {
       succeeds and result.trace == printed
     }
   }
 
   // What's saved for an auditor is what the driver printed.
-  claim if succeeds {
-    (every run_process(_, _, _) returned ended { result.output == ended.unchecked_output })
-      and every run_process(_, _, _) failed e { result.output == e.output }
+  claim every run_process(_, _, _) returned ended {
+    if succeeds { result.output == ended.output }
   }
 
   claim run_process.calls.size == 1
 
   command: Command =
     "{@program} run {any_argument(plan.rigs[rig].name)} {any_argument(plan.tests[test].name)}"
-  ended = run_process(command, :pipe, @timeout) catch e {
-    fault = Fault { message: "couldn't run: {e.reason}" }
-    observed = failed_trace(e.output, plan, test) else fail fault
-    return cut_short(observed, e.output, e.reason)
+  ProcessResult { ending, output } = run_process(command, :pipe, @timeout)
+  var observed = if ending == :exited(0) {
+    trace.parse(output, plan, test) catch e { fail Fault { message: e.message } }
+  } else {
+    failed_trace(output, plan, test)
+      else fail Fault { message: "couldn't run: {ending.describe()}" }
   }
 
-  output = ended.output_if_ok() else {
-    reason = "it ended with code {ended.code()}"
-    fault = Fault { message: "couldn't run: {reason}" }
-    observed = failed_trace(ended.unchecked_output, plan, test) else fail fault
-    if ended.status is not :exited(_) { return cut_short(observed, ended.unchecked_output, reason) }
-    return TestResult { trace: observed, output: ended.unchecked_output }
-  }
-
-  observed = trace.parse(output, plan, test) catch e { fail Fault { message: e.message } }
-  TestResult { trace: observed, output: ended.unchecked_output }
-}
-
-fn cut_short(take failure: Trace, take output: List<u8>, reason: Str) -> TestResult {
-  failure.note_cut_short(reason)
-  TestResult { trace: failure, output, cut_short: reason }
+  :cut_short(reason) = ending else return TestResult { trace: observed, output }
+  observed.note_cut_short(reason)
+  TestResult { trace: observed, output, cut_short: reason }
 }
 
 // A harness may exit with an error, or hang, after it has said that its test failed. If that were

@@ -70,3 +70,14 @@ test "a result has all that the driver printed, however it ends" {
   script = each(Script { steps }, Script { steps, code: 1 }, Script { steps: steps + [:sleep(2h)] })
   expect run_with(script).output == output.bytes
 }
+
+test ending_of {
+  none, :exited(0), true           => :exited(0)
+  none, :exited(3), true           => :exited(3)
+  none, :killed(9), true           => :cut_short("it ended with code 137")
+  none, :exited(0), false          => :cut_short("its output may be truncated")
+  none, :exited(3), false          => :cut_short("it exited with code 3")
+  none, :killed(9), false          => :cut_short("it was killed by signal 9")
+  none, :timed_out, true           => :cut_short("its output may be truncated")
+  "it timed out", :exited(0), true => :cut_short("it timed out")
+}

@@ -1,5 +1,5 @@
-// Runs one driver process. This is `exec.run`, except that the driver's time limits are in free
-// time, so it isn't cut off for having had to wait for mcdc.
+// Runs one driver process. Its time limits are in free time, so it's never stopped for having had
+// to wait for mcdc.
 part of driver
 
 import net
@@ -15,26 +15,28 @@ const read_after_exit = 1s
 // A driver that's stuck printing is stopped here. That's room for some ten million evaluations.
 const max_trace_bytes = 1 << 30
 
-// The driver didn't start, was stopped, or left its output open.
-data Unfinished { reason: Text, output: List<u8> = [] }
+// A driver has `exited` if it ended by itself and all of its output was read. It was `cut_short` if
+// it didn't start, was stopped or killed, or left its output open, and the text says which.
+type Ending = exited(Int) | cut_short(Text)
+
+data ProcessResult { ending: Ending, output: List<u8> = [] }
 
 type Process {
   child: exec.ChildId,
   stream: net.ConnId?,  // Its standard output, until that has been read to its end.
   output: List<u8> = [],
-  cut_off: Text? = none,  // Why it has to be stopped.
+  cut_short: Text? = none,  // Why mcdc has to stop it.
 }
   claim @output.size <= max_trace_bytes
 
-fn run_process(command: Command, output: exec.Stdio, timeout: Duration) -> exec.RunResult {
+fn run_process(command: Command, output: exec.Stdio, timeout: Duration) -> ProcessResult {
   claim exec.start.calls.size == 1
 
   // Rule 2: how the driver ended is what the system said.
-  claim if succeeds and result.status is :exited(code) { exec.wait_for_end returned :exited(code) }
+  claim if result.ending is :exited(code) { exec.wait_for_end returned :exited(code) }
 
   // Running out of memory would lose the whole report, so only so much of the output is kept.
-  claim if succeeds { result.complete and result.unchecked_output.size <= 1 << 30 }
-  claim if fails Unfinished { output: kept, .. } { kept.size <= 1 << 30 }
+  claim result.output.size <= 1 << 30
 
   // A driver is often a script, and it's the script's tools that use the rig. So they end with a
   // driver that's killed, and share the grace period of one that's stopped. But one that exits by
@@ -42,35 +44,45 @@ fn run_process(command: Command, output: exec.Stdio, timeout: Duration) -> exec.
   options = exec.Start { output, error: :inherit, group: :tree_until_exit }
   child = match exec.start(command, options) {
     :started(started) => started
-    :not_runnable => fail unfinished(:not_runnable)
-    :failed(cause) => fail unfinished(:file(cause))
+    :not_runnable => return ProcessResult { ending: cut_short_by(:not_runnable) }
+    :failed(cause) => return ProcessResult { ending: cut_short_by(:file(cause)) }
   }
 
   var process = Process { child: child.id(), stream: Exec.stream(child, :output) }
   process.run(timeout)
   is_whole = process.stream is none and not Exec.killed_leftovers(child)
   if process.stream is some(stream) { Net.close(stream) }
-  ended = if Exec.has_ended(child) {
+  status = if Exec.has_ended(child) {
     tasks.uncanceled(forever, () => exec.wait_for_end(child))
   } else {
     exec.StopResult.timed_out  // It has been killed, but is stuck.
   }
 
-  if process.cut_off is some(reason) { fail Unfinished { reason, output: take process.output } }
-
-  status: exec.ExitStatus = match ended {
-    :exited(code) if is_whole => :exited(code)
-    :killed(signal) if is_whole => :killed(signal)
-    :exited(code) if code != 0 => fail unfinished(:exited(code), take process.output)
-    :killed(signal) => fail unfinished(:killed(signal), take process.output)
-    else => fail unfinished(:output_incomplete, take process.output)
-  }
-
-  exec.RunResult { status, unchecked_output: take process.output, complete: true }
+  ending = ending_of(process.cut_short, status, is_whole)
+  ProcessResult { ending, output: take process.output }
 }
 
-fn unfinished(cause: exec.FailureCause, take output: List<u8> = []) -> Unfinished {
-  Unfinished { reason: "{cause}", output }
+// `is_whole` says that all of the output was read, and nothing that could add to it was killed.
+fn ending_of(cut_short: Text?, status: exec.StopResult, is_whole: Bool) -> Ending {
+  if cut_short is some(reason) { return :cut_short(reason) }
+  match status {
+    :exited(code) if is_whole => :exited(code)
+    :killed(signal) if is_whole => :cut_short(ended_with(128 + signal))  // As a shell reports it.
+    :exited(code) if code != 0 => cut_short_by(:exited(code))
+    :killed(signal) => cut_short_by(:killed(signal))
+    else => cut_short_by(:output_incomplete)
+  }
+}
+
+fn cut_short_by(cause: exec.FailureCause) -> Ending { :cut_short("{cause}") }
+
+fn ended_with(code: Int) -> Text { "it ended with code {code}" }
+
+fn Ending.describe(self) -> Text {
+  match self {
+    :exited(code) => ended_with(code)
+    :cut_short(reason) => reason
+  }
 }
 
 // Reads the driver's output until it has ended, or has been stopped.
@@ -82,10 +94,10 @@ fn Process.run(edit self, timeout: Duration) {
   tasks.uncanceled(forever, () => {
     if is_canceled { @catch_up() }
     if @is_over() { return }
-    if is_canceled { @cut_off = @cut_off else "it was stopped" }
+    if is_canceled { @cut_short = @cut_short else "it was stopped" }
     if Exec.has_ended(child) { return }  // What it left running is left alone.
 
-    @cut_off = @cut_off else "it timed out"
+    @cut_short = @cut_short else "it timed out"
     @stop()
   })
 }
@@ -110,8 +122,8 @@ fn Process.follow(edit self, limit: concurrent fn()) {
       read = Net.read(stream, edit @output, 1 << 16)
       is_too_large = @output.size > max_trace_bytes
       @output.truncate(max_trace_bytes)
-      if is_too_large and @cut_off is none {
-        @cut_off = "it printed more than 1 GiB"
+      if is_too_large and @cut_short is none {
+        @cut_short = "it printed more than 1 GiB"
         return
       }
 
