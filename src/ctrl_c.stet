@@ -1,13 +1,12 @@
 // The first Ctrl-C asks mcdc to stop, and further ones change nothing. `sockets.until_signal` can't
 // be used for it, since that ends the program at a second press.
+part of stopping
+
 import cores
 import tasks
 
-// How long mcdc may take to stop, after a signal.
-pub const stop_limit = 30s
-
 // `queue` is none if Ctrl-C was being ignored when mcdc started, as in a script's background job.
-pub type CtrlC { queue: Int?, pub readonly was_pressed: Bool = false }
+type CtrlC { queue: Int?, was_pressed: Bool = false }
 
 type Progress { has_press: Bool = false, has_ended: Bool = false }
 
@@ -29,16 +28,15 @@ fn Progress.is_pressed(self) -> Bool { @has_press }
 
 fn Progress.is_over(self) -> Bool { @has_ended }
 
-// From now until mcdc exits, Ctrl-C has no effect but through `watch`.
-pub fn take_over() -> CtrlC {
-  // Unlike a queue, this leaves out a signal that's being ignored.
-  :held(level, caught) = Signals.catch([:int], true, 0) else return CtrlC { queue: none }
-  _ = Signals.release(level, false)
+fn CtrlC.take_over() -> CtrlC {
+  // This only asks whether Ctrl-C is being ignored. Unlike a queue, `catch` leaves it out if so.
+  :held(level, caught) = Signals.catch([:int], mutes: true, ms: 0) else return CtrlC { queue: none }
+  _ = Signals.release(level, failed: false)
   CtrlC { queue: if caught.is_empty() { none } else { Signals.open_queue([:int]) } }
 }
 
-// Runs `work`. If the first press comes meanwhile, it's canceled, and has `stop_limit` to return.
-pub fn CtrlC.watch<R: Owned>(edit self, work: concurrent fn() -> R) -> R {
+// Runs `work`. If the first press comes meanwhile, it's canceled, and has `time_limit` to return.
+fn CtrlC.watch<R: Owned>(edit self, work: concurrent fn() -> R) -> R {
   queue = @queue else return work()
   if @was_pressed { return work() }
 
@@ -67,11 +65,11 @@ fn enforce(queue: Int) {
 
   if received is not :ok(_) { return }
 
-  deadline = Clock.monotonic() + stop_limit
+  deadline = Clock.monotonic() + time_limit
   Watch.note_press()
 
   // Unlike `io.print_error`, this gives up after some seconds if standard error is full.
-  Log.line("mcdc: stopping, and drivers have up to 10 seconds")
+  Log.line("mcdc: stopping, and drivers have up to {grace_period.seconds()} seconds")
   if not wait_for_end(deadline - Clock.monotonic()) {
     Signals.exit_with_signal(:int)
     tasks.quit(130)

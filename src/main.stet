@@ -3,16 +3,15 @@ import cli
 import exec
 import io
 import json
-import sockets
 import system
 import tasks
 import ./campaign { Campaign }
-import ./ctrl_c
 import ./driver { Driver }
 import ./plan { Plan }
 import ./report
 import ./results { Folder }
 import ./runner
+import ./stopping { Stopper }
 
 // Runs tests on rigs until every condition has been shown to change its decision's outcome.
 data Options {
@@ -153,20 +152,14 @@ fn main() -> u8 {
   }
 
   // Rig time is scarce, so what has been shown is reported even if the campaign is interrupted.
-  var interrupt = ctrl_c.take_over()
-  (outcome, received) = sockets.until_signal([:term, :hup], ctrl_c.stop_limit, () => {
-    interrupt.watch(() => runner.run_campaign(campaign, rig_driver, folder))
-  })
-
-  lost = interrupt.watch(() => print_report(outcome.campaign))
+  var stopper = Stopper.new()
+  outcome = stopper.until_signal(() => runner.run_campaign(campaign, rig_driver, folder))
+  lost = stopper.until_ctrl_c(() => print_report(outcome.campaign))
   if lost is some(e) {
     return give_up(:report_lost, "the report is incomplete: {e}")
   }
 
   if outcome.has_unsaved { return Exit.not_saved.code }
-
-  // Of several signals, SIGTERM comes first and then Ctrl-C.
-  strongest = if interrupt.was_pressed and received != :term { :int } else { received }
-  if strongest is some(signal) { Signals.exit_with_signal(signal) }
+  stopper.pass_signal_on()
   if report.is_complete(outcome.campaign) { Exit.all_shown.code } else { Exit.some_lacking.code }
 }

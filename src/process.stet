@@ -5,12 +5,13 @@ part of driver
 import net
 import tasks
 import ./free_time
-
-// How long a driver that's being stopped has to leave its rig in a safe state.
-const stop_grace = 10s
+import ./stopping
 
 // A driver may leave a process running, but its trace is in doubt if that keeps the output open.
 const read_after_exit = 1s
+
+// A driver that prints nothing for this long isn't just waiting for mcdc to read.
+const quiet_time = 100ms
 
 // A driver that's stuck printing is stopped here. That's room for some ten million evaluations.
 const max_trace_bytes = 1 << 30
@@ -142,11 +143,11 @@ fn Process.follow(edit self, limit: concurrent fn()) {
 }
 
 // If Ctrl-C came during a hold-up, the driver may only be waiting for its trace to be read. So it
-// isn't stopped while that keeps coming, for up to a second.
+// isn't stopped while that keeps coming, for up to `catch_up_time`.
 fn Process.catch_up(edit self) {
-  for _ in 0..10 {
+  for _ in 0..stopping.catch_up_time.ms() / quiet_time.ms() {
     had = @output.size
-    if @stream is not none { @follow(() => free_time.wait(100ms)) }
+    if @stream is not none { @follow(() => free_time.wait(quiet_time)) }
     if @output.size == had { return }
   }
 }
@@ -154,15 +155,14 @@ fn Process.catch_up(edit self) {
 fn Process.stop(edit self) {
   _ = Exec.signal(@child, :term, true)
   _ = Exec.signal(@child, :cont, true)  // It may have been suspended.
-
-  // After Ctrl-C mcdc has 30 s in all, so hold-ups mustn't put the kill off for long. But the last
-  // second is always free, so that a trace that's waiting is read.
-  @follow(() => {
-    tasks.limit_waits(2 * stop_grace, () => free_time.wait(stop_grace - 1s))
-    free_time.wait(1s)
-  })
-
+  @follow(wait_out_grace_period)
   if @is_over() { return }
   _ = Exec.signal(@child, :kill, true)
-  @follow(() => free_time.wait(stop_grace))
+  @follow(() => free_time.wait(stopping.kill_time))
+}
+
+fn wait_out_grace_period() {
+  first_part = stopping.grace_period - stopping.final_read
+  tasks.limit_waits(stopping.longest_grace, () => free_time.wait(first_part))
+  free_time.wait(stopping.final_read)
 }
