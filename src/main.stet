@@ -10,7 +10,7 @@ import ./driver { Driver }
 import ./plan { Plan }
 import ./report
 import ./results { Folder }
-import ./runner
+import ./runner { Outcome }
 import ./stopping { Stopper }
 
 // Runs tests on rigs until every condition has been shown to change its decision's outcome.
@@ -31,6 +31,11 @@ Options is cli.Cli {
   results as "--results DIR",
   distrust as "--distrust RIG"
 }
+
+// The campaign has taken in any saved results, and no rig has been touched.
+data Inputs { campaign: Campaign, driver: Driver, folder: Folder? }
+
+data CannotStart { message: Text }
 
 table Exit     | code: u8 {
   all_shown    | 0
@@ -61,20 +66,6 @@ claim before io.Folder.remove(_, name, _) { name == ".mcdc-write-check" }
 
 // Rule 5: if a driver is killed or stopped, its job doesn't end while what it started is running.
 claim before exec.start(_, start) { start.group is :tree_until_exit | :tree(_) }
-
-fn give_up(exit: Exit, message: Str) -> u8 {
-  io.report(exit.code, "mcdc: {system.unquoted_line(message)}")
-}
-
-// Returns what went wrong, if anything. Ctrl-C doesn't cut the report short.
-fn print_report(campaign: Campaign) -> io.Error? {
-  tasks.uncanceled(forever, () => io.write_stdout(report.render(campaign))) catch e { return e }
-  none
-}
-
-fn is_known_rig(name: Str, plan: Plan, folder: Folder?) -> Bool {
-  plan.rigs.any(rig => rig.name == name) or folder is some(saved) and saved.rigs.has(name)
-}
 
 fn main() -> u8 {
   claim cli.read<Options>(_, _, _, _, _) called
@@ -120,46 +111,79 @@ fn main() -> u8 {
   }
 
   options = cli.read<Options>("mcdc") catch e { return cli.report(e) }
-  source = io.read(options.plan.path()) catch e { return give_up(:not_started, "{e}") }
-  parsed = plan.parse(source) catch e {
-    return give_up(:not_started, "{options.plan.text()}: {e.message}")
-  }
-
-  rig_driver = Driver { program: options.driver.setting(), timeout: options.timeout else forever }
-  rig_driver.check_exists() catch e { return give_up(:not_started, "the driver can't be run: {e}") }
-
-  var campaign = Campaign.new(parsed, options.distrust), folder: Folder? = none
-  if options.results is some(given) {
-    opened = results.open(given.path(), edit campaign) catch e {
-      return match e {
-        results.Refusal(refusal) => give_up(:not_started, refusal.message)
-        io.Error(reason) => give_up(:not_started, "the results folder can't be used: {reason}")
-      }
-    }
-
-    io.print_error("mcdc: took in {opened.found.with_noun("saved result", "saved results")}")
-    folder = opened
-  }
-
-  // A typing slip would leave the rig that was meant in use, and its runs in the evidence.
-  unknown = options.distrust.filter(name => not is_known_rig(name, campaign.plan, folder))
-  if not unknown.is_empty() {
-    names = unknown.map(name => json.quote(name)).join(" or ")
-    return give_up(
-      :not_started,
-      "--distrust: neither the plan nor a saved result has a rig named {names}",
-    )
-  }
+  inputs = read_inputs(options) catch e { return give_up(:not_started, e.message) }
 
   // Rig time is scarce, so what has been shown is reported even if the campaign is interrupted.
   var stopper = Stopper.new()
-  outcome = stopper.until_signal(() => runner.run_campaign(campaign, rig_driver, folder))
-  lost = stopper.until_ctrl_c(() => print_report(outcome.campaign))
-  if lost is some(e) {
+  outcome = stopper.until_signal(() => {
+    runner.run_campaign(inputs.campaign, inputs.driver, inputs.folder)
+  })
+
+  if stopper.until_ctrl_c(() => print_report(outcome.campaign)) is some(e) {
     return give_up(:report_lost, "the report is incomplete: {e}")
   }
 
-  if outcome.has_unsaved { return Exit.not_saved.code }
-  stopper.pass_signal_on()
-  if report.is_complete(outcome.campaign) { Exit.all_shown.code } else { Exit.some_lacking.code }
+  exit = exit_after(outcome)
+  if exit is not :not_saved { stopper.pass_signal_on() }  // No signal may hide a failed save.
+  exit.code
+}
+
+fn read_inputs(options: Options) -> Inputs fails CannotStart {
+  source = io.read(options.plan.path()) catch e { fail CannotStart { message: "{e}" } }
+  parsed = plan.parse(source) catch e {
+    fail CannotStart { message: "{options.plan.text()}: {e.message}" }
+  }
+
+  rig_driver = Driver { program: options.driver.setting(), timeout: options.timeout else forever }
+  rig_driver.check_exists() catch e { fail CannotStart { message: "the driver can't be run: {e}" } }
+
+  var campaign = Campaign.new(parsed, options.distrust), folder: Folder? = none
+  if options.results is some(given) { folder = open_results(given.path(), edit campaign) }
+  check_distrusted(options.distrust, campaign.plan, folder)
+  Inputs { campaign, driver: rig_driver, folder }
+}
+
+fn open_results(path: Path, edit campaign: Campaign) -> Folder fails CannotStart {
+  proved require campaign.is_idle()
+
+  folder = results.open(path, edit campaign) catch e {
+    message: Text = match e {
+      results.Refusal(refusal) => refusal.message
+      io.Error(reason) => "the results folder can't be used: {reason}"
+    }
+
+    fail CannotStart { message }
+  }
+
+  io.print_error("mcdc: took in {folder.found.with_noun("saved result", "saved results")}")
+  folder
+}
+
+// A typing slip would leave the rig that was meant in use, and its runs in the evidence.
+fn check_distrusted(names: [Text], plan: Plan, folder: Folder?) fails CannotStart {
+  unknown = names.filter(name => not is_known_rig(name, plan, folder))
+  if unknown.is_empty() { return }
+  quoted = unknown.map(name => json.quote(name)).join(" or ")
+  fail CannotStart {
+    message: "--distrust: neither the plan nor a saved result has a rig named {quoted}",
+  }
+}
+
+fn is_known_rig(name: Str, plan: Plan, folder: Folder?) -> Bool {
+  plan.rigs.any(rig => rig.name == name) or folder is some(saved) and saved.rigs.has(name)
+}
+
+// Returns what went wrong, if anything. Ctrl-C doesn't cut the report short.
+fn print_report(campaign: Campaign) -> io.Error? {
+  tasks.uncanceled(forever, () => io.write_stdout(report.render(campaign))) catch e { return e }
+  none
+}
+
+fn exit_after(outcome: Outcome) -> Exit {
+  if outcome.has_unsaved { return :not_saved }
+  if report.is_complete(outcome.campaign) { :all_shown } else { :some_lacking }
+}
+
+fn give_up(exit: Exit, message: Str) -> u8 {
+  io.report(exit.code, "mcdc: {system.unquoted_line(message)}")
 }

@@ -18,8 +18,7 @@ pub const kill_time = 10s
 pub const longest_grace = 2 * grace_period
 pub const final_read = 1s
 
-// Even a driver that's stuck leaves mcdc time to stop, and hold-ups don't put the kill off too
-// long.
+// The steps fit even if a driver is stuck, and the kill comes in time even after hold-ups.
 claim catch_up_time + grace_period + kill_time < time_limit
 claim catch_up_time + longest_grace + final_read < time_limit
 
