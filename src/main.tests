@@ -1,118 +1,25 @@
 // These tests run the real main on a simulated machine, against a fake driver and its rigs.
-import sockets
-import tasks
 import server/scenarios {
-  CommandResult, HostProcess, power_loss, read_file, run_command, set_disk_fault, start_command,
-  wait, write_file,
+  CommandResult, HostProcess, power_loss, run_command, set_disk_fault, start_command, wait,
+  write_file,
 }
 import ./samples { plan_text, trace_text }
-
-shared port Rigs = FakeRigs {
-  set_trace,
-  set_build,
-  set_reply,
-  hang,
-  delay,
-  is_hung,
-  allow_kills,
-  set_held_up,
-  is_held_up,
-  begin,
-  end,
-  reply,
-  jobs,
-}
-
-// The setup of a test is the start of its name, as in air1.
-type FakeRigs {
-  traces: Map<Text, Text> = Map(),
-  builds: Map<Text, Text> = Map(),
-  replies: Map<Text, Text> = Map(),
-  hung: Set<Text> = Set(),
-  delays: Map<Text, Duration> = Map(),
-  setups: Map<Text, Text> = Map(),
-  busy: Map<Text, Text> = Map(),
-  are_kills_allowed: Bool = false,
-  is_mcdc_held_up: Bool = false,
-  started: List<Text> = [],
-}
-
-fn FakeRigs.set_trace(edit self, test: Str, observed: Str, passed: Bool) {
-  @traces[test] = trace_text(test, observed, passed)
-}
-
-fn FakeRigs.set_build(edit self, rig: Str, build: Str) { @builds[rig] = build }
-
-// The rig prints this for the test, in place of its trace.
-fn FakeRigs.set_reply(edit self, rig: Str, test: Str, text: Str) { @replies["{rig} {test}"] = text }
-
-fn FakeRigs.hang(edit self, job: Str) { @hung.add(job) }
-
-fn FakeRigs.delay(edit self, job: Str, time: Duration) { @delays[job] = time }
-
-// A driver that's killed never says that its job has ended, so no rig is then known to be busy.
-fn FakeRigs.allow_kills(edit self) { @are_kills_allowed = true }
-
-fn FakeRigs.set_held_up(edit self, is_held_up: Bool) { @is_mcdc_held_up = is_held_up }
-
-fn FakeRigs.is_held_up(self) -> Bool { @is_mcdc_held_up }
-
-fn FakeRigs.is_hung(self, job: Str) -> Bool { @hung.has(job) }
-
-fn FakeRigs.jobs(self) -> List<Text> { @started }
-
-// Returns how long the job takes.
-fn FakeRigs.begin(edit self, verb: Str, rig: Str, subject: Str) -> Duration {
-  job = "{verb} {rig} {subject}"
-  @started.push(job)
-  expect not @busy.has(rig)
-  if verb == "run" {
-    expect @setups.get(rig) is some(setup) and subject.starts_with(setup)
-    expect not @busy.values().has(subject)
-  } else {
-    @setups[rig] = subject
-  }
-
-  if @hung.has(job) { return 100h }
-  if not @are_kills_allowed { @busy[rig] = subject }
-  @delays.get(job) else if verb == "run" { 1m } else { 10m }
-}
-
-fn FakeRigs.end(edit self, rig: Str) { @busy.swap_remove(rig) }
-
-fn FakeRigs.reply(self, rig: Str, test: Str) -> Text {
-  if @replies.get("{rig} {test}") is some(text) { return text }
-  @traces[test].replace("B7", @builds.get(rig) else "B7")
-}
-
-fn fake_driver(_name: Str) -> u8 {
-  [verb, rig, subject] = Env.args() else panic("a driver gets three arguments")
-  _ = tasks.sleep(Rigs.begin(verb, rig, subject))
-  Rigs.end(rig)
-  if verb == "run" { Console.print(Rigs.reply(rig, subject)) }
-  if Rigs.is_hung("after {subject}") { _ = tasks.sleep(100h) }
-  0
+import ./scenes/lab {
+  FakeRigs, Lab, Manner, Manners, Output, Rigs, command, fake_driver, five_tests, saved_files,
+  saved_result, saving, shown_by, two_tests,
 }
 
 with Rigs = FakeRigs {}
 
-const command = "plan.json --driver /opt/rig"
-
 // Each test passes and observes what's predicted, unless the scene sets another trace.
-fn with_lab(rigs: [Str], scene: fn()) { with_driver(rigs, fake_driver, scene) }
-
-fn with_driver(rigs: [Str], program: concurrent fn(Str) -> u8, scene: fn()) {
-  tests: [Str] = ["air1 air TT", "air2 air FT", "sea1 sea TF", "sea2 sea FT", "ice1 ice TF"]
-  for test in tests {
-    Rigs.set_trace(test[..4], "{test[9..]}={if test.ends_with("TT") { "T" } else { "F" }}", true)
-  }
-
-  files: [(Str, [u8])] = [("plan.json", plan_text("a and b", rigs, tests)), ("bad.json", "[]")]
-  scenarios.run(main, autostart: false, files: files, other_programs: program, scene)
+pub fn with_lab(given: Lab, scene: fn()) {
+  for (test, observed) in given.tests { Rigs.set_trace(test, observed, true) }
+  files: [(Str, [u8])] = [("plan.json", given.plan_text())]
+  scenarios.run(main, autostart: false, files: files, other_programs: fake_driver, scene)
 }
 
 test "two rigs work at once, and the tests that aren't needed are dropped" with scenarios {
-  with_lab(["r0 air ice", "r1 sea"], () => {
+  with_lab(five_tests(["r0 air ice", "r1 sea"]), () => {
     started = Clock.now()
     ended = run_command(command)
     expect ended.exit_code == 0
@@ -140,7 +47,7 @@ test "two rigs work at once, and the tests that aren't needed are dropped" with 
 }
 
 test "a trace that differs from its prediction leads to a new partner" with scenarios {
-  with_lab(["r0 air sea ice"], () => {
+  with_lab(five_tests(["r0 air sea ice"]), () => {
     Rigs.set_trace("sea1", "FF=F", true)
     ended = run_command(command)
     expect ended.exit_code == 0 and ended.stdout.contains("a=T b=F -> F  (ice1 on r0)")
@@ -148,7 +55,7 @@ test "a trace that differs from its prediction leads to a new partner" with scen
 }
 
 test "a failed test isn't evidence, and what it would have shown is lacking" with scenarios {
-  with_lab(["r0 air sea ice", "r1 air sea ice"], () => {
+  with_lab(five_tests(["r0 air sea ice", "r1 air sea ice"]), () => {
     Rigs.set_trace("air1", "TT=T", false)
     ended = run_command(command)
     expect ended.exit_code == 1 and ended.stdout.starts_with("Build B7: 0 of 2 conditions shown")
@@ -157,10 +64,10 @@ test "a failed test isn't evidence, and what it would have shown is lacking" wit
 }
 
 test "a test moves to another rig if its own hangs or has the wrong build" with scenarios {
-  with_lab(["r0 air", "r1 air sea ice"], () => {
+  with_lab(five_tests(["r0 air", "r1 air sea ice"]), () => {
     match each(0..3) {
-      0 => Rigs.hang("configure r0 air")
-      1 => Rigs.hang("run r0 air1")
+      0 => Rigs.set_pace("configure r0 air", :hangs)
+      1 => Rigs.set_pace("run r0 air1", :hangs)
       else => Rigs.set_build("r0", "B6")
     }
 
@@ -171,7 +78,7 @@ test "a test moves to another rig if its own hangs or has the wrong build" with 
 }
 
 test "the rigs' rules hold in whatever order their tasks run" with scenarios {
-  with_lab(["r0 air sea ice", "r1 air sea ice", "r2 air sea ice"], () => {
+  with_lab(five_tests(["r0 air sea ice", "r1 air sea ice", "r2 air sea ice"]), () => {
     Rigs.set_trace("sea1", "TF=F", false)
     for test in ["air2", "sea2"] { Rigs.set_trace(test, "FF=F", true) }
     ended = simulate(only: [], () => run_command(command))
@@ -182,9 +89,10 @@ test "the rigs' rules hold in whatever order their tasks run" with scenarios {
 }
 
 test "no rig is touched if the command line or the plan is wrong" with scenarios {
-  with_lab(["r0 air sea ice"], () => {
+  with_lab(five_tests(["r0 air sea ice"]), () => {
     expect run_command("x --driver /opt/rig")
       == CommandResult { exit_code: 2, stderr: "mcdc: \"x\": no such file or folder\n" }
+    write_file("bad.json", "[]")
     expect run_command("bad.json --driver /opt/rig").stderr.starts_with("mcdc: bad.json: ")
     expect run_command("plan.json").exit_code == 2
     expect run_command("{command} --timeout 0s").exit_code == 2
@@ -193,8 +101,7 @@ test "no rig is touched if the command line or the plan is wrong" with scenarios
 }
 
 test "no rig is touched if C would read a decision differently" with scenarios {
-  with_lab(["r0 air sea ice"], () => {
-    write_file("plan.json", plan_text("a && b ^ c", ["r0 air"], ["air1 air TFT"]))
+  with_lab(Lab { expression: "a && b ^ c", rigs: ["r0 air"], tests: [("air1", "TFT=T")] }, () => {
     ended = run_command(command)
     expect ended.exit_code == 2 and ended.stdout.is_empty() and Rigs.jobs().is_empty()
     expect ended.stderr.contains("decision warn: ") and ended.stderr.contains("parentheses")
@@ -202,13 +109,13 @@ test "no rig is touched if C would read a decision differently" with scenarios {
 }
 
 test "a decision from C is shown by the tests that show it in C" with scenarios {
-  with_lab(["r0 air sea ice"], () => {
-    tests: [Str] = ["air1 air TFT", "air2 air FFT", "air3 air TTT", "air4 air TFF"]
-    write_file("plan.json", plan_text("a && (b ^ c)", ["r0 air"], tests))
-    for at, observed in ["TFT=T", "FFT=F", "TTT=F", "TFF=F"] {
-      Rigs.set_trace("air{at + 1}", observed, true)
-    }
-
+  tests: List<(Text, Text)> = [
+    ("air1", "TFT=T"),
+    ("air2", "FFT=F"),
+    ("air3", "TTT=F"),
+    ("air4", "TFF=F"),
+  ]
+  with_lab(Lab { expression: "a && (b ^ c)", rigs: ["r0 air"], tests }, () => {
     ended = run_command(command)
     expect ended.exit_code == 0 and ended.stdout.starts_with("Build B7: 3 of 3 conditions shown")
     expect ended.stdout.contains("a=F b=F c=T -> F  (air2 on r0)")
@@ -216,8 +123,8 @@ test "a decision from C is shown by the tests that show it in C" with scenarios 
 }
 
 test "Ctrl-C stops the drivers, starts nothing more and reports what was shown" with scenarios {
-  with_lab(["r0 air ice", "r1 sea"], () => {
-    Rigs.hang("run r1 sea1")
+  with_lab(five_tests(["r0 air ice", "r1 sea"]), () => {
+    Rigs.set_pace("run r1 sea1", :hangs)
     process = start_command(command)
     wait(1h)
     jobs = Rigs.jobs()
@@ -231,7 +138,7 @@ test "Ctrl-C stops the drivers, starts nothing more and reports what was shown" 
 }
 
 test "a report that can't be written isn't a success" with scenarios {
-  with_lab(["r0 air sea ice"], () => {
+  with_lab(five_tests(["r0 air sea ice"]), () => {
     process = start_command(command)
     process.close_output()
     expect process.wait_for_exit(1h) == 3
@@ -239,9 +146,9 @@ test "a report that can't be written isn't a success" with scenarios {
 }
 
 test "a test that fails and then hangs isn't tried again, and its rig is reset" with scenarios {
-  with_lab(["r0 air", "r1 air sea ice"], () => {
+  with_lab(five_tests(["r0 air", "r1 air sea ice"]), () => {
     Rigs.set_trace("air1", "TT=T", false)
-    Rigs.hang("after air1")
+    Rigs.hang_after_printing("air1")
     expect run_command("{command} --timeout 15m").stdout.contains("air1: FAILED on r0")
     expect Rigs.jobs().count(job => job.ends_with("air1")) == 1
     expect Rigs.jobs().filter(job => job.contains("r0"))
@@ -249,14 +156,10 @@ test "a test that fails and then hangs isn't tried again, and its rig is reset" 
   })
 }
 
-const two_tests: [Str] = ["air1 air T", "air2 air F"]
-
 test "a failure with a blank build is final, and its rig keeps the setup" with scenarios {
-  with_lab(["r0 air sea ice"], () => {
-    rigs: [Str] = ["r0 air", "r1 air"]
-    write_file("plan.json", plan_text("a", rigs[..each(1, 2)], two_tests))
+  rigs: [Text] = ["r0 air", "r1 air"]
+  with_lab(two_tests(rigs[..each(1, 2)]), () => {
     Rigs.set_reply("r0", "air1", trace_text("air1", "", passed: false, build: each("", "  ")))
-    Rigs.set_trace("air2", "F=F", true)
     ended = run_command(command)
     expect ended.exit_code == 1
     expect ended.stdout == """
@@ -280,10 +183,8 @@ test "a failure with a blank build is final, and its rig keeps the setup" with s
 }
 
 test "a failure with a blank test is final" with scenarios {
-  with_lab(["r0 air sea ice"], () => {
-    write_file("plan.json", plan_text("a", ["r0 air", "r1 air"], two_tests))
+  with_lab(two_tests(["r0 air", "r1 air"]), () => {
     Rigs.set_reply("r0", "air1", trace_text("", "", passed: false))
-    Rigs.set_trace("air2", "F=F", true)
     ended = run_command(command)
     expect ended.exit_code == 1
     expect ended.stdout.ends_with("""
@@ -300,8 +201,7 @@ test "a failure with a blank test is final" with scenarios {
 }
 
 test "a pass with a blank build is on the wrong build" with scenarios {
-  with_lab(["r0 air sea ice"], () => {
-    write_file("plan.json", plan_text("a", ["r0 air"], two_tests))
+  with_lab(two_tests(["r0 air"]), () => {
     Rigs.set_reply("r0", "air1", trace_text("air1", "T=T", build: ""))
     ended = run_command(command)
     expect ended.exit_code == 1
@@ -325,12 +225,9 @@ test "a pass with a blank build is on the wrong build" with scenarios {
 
 test "a failure on the wrong build stays in the report after a pass on the right one"
     with scenarios {
-  with_lab(["r0 air sea ice"], () => {
-    write_file("plan.json", plan_text("a", ["r0 air", "r1 air"], two_tests))
+  with_lab(two_tests(["r0 air", "r1 air"]), () => {
     failure = trace_text("air1", "", passed: false, build: "unknown")
     Rigs.set_reply("r0", "air1", failure[..failure.size - each(0, 5)])
-    Rigs.set_trace("air1", "T=T", true)
-    Rigs.set_trace("air2", "F=F", true)
     ended = run_command(command)
     expect ended.exit_code == 0
     expect ended.stdout == """
@@ -352,91 +249,13 @@ test "a failure on the wrong build stays in the report after a pass on the right
   })
 }
 
-// What a driver prints for one run, and how it then ends.
-data Manner { output: Output, ending: Ending }
-
-type Output =
-  | pass
-  | cut_pass
-  | old_pass
-  | blank_pass
-  | silence
-  | failure
-  | cut_failure
-  | noisy_failure
-  | blank_failure
-  | cut_blank_failure
-  | old_failure
-  | cut_old_failure
-
-type Ending = exits | errs | hangs
-type Manners = List<Manner> where it.size <= 8
-
-data LoggedRun { rig: Text, test: Text, manner: Manner }
-type Logbook { manners: List<Manner> = [], logged: List<LoggedRun> = [] }
-
-shared port Runs = Logbook { set_manners, log, all }
-
-with Runs = Logbook {}
-
-fn Logbook.set_manners(edit self, manners: [Manner]) { @manners = manners }
-
-fn Logbook.all(self) -> List<LoggedRun> { @logged }
-
-fn Logbook.log(edit self, rig: Str, test: Str) -> Manner {
-  manner = @manners.get(@logged.size) else Manner { output: :pass, ending: :exits }
-  @logged.push(LoggedRun { rig, test, manner })
-  manner
-}
-
-fn LoggedRun.has_passed(self) -> Bool { @manner == Manner { output: :pass, ending: :exits } }
-
-fn LoggedRun.has_failed(self) -> Bool {
-  @manner.output is :failure | :cut_failure | :noisy_failure | :blank_failure | :cut_blank_failure
-}
-
-fn unreliable_driver(_name: Str) -> u8 {
-  [verb, rig, subject] = Env.args() else panic("a driver gets three arguments")
-  _ = tasks.sleep(Rigs.begin(verb, rig, subject))
-  Rigs.end(rig)
-  if verb != "run" { return 0 }
-
-  manner = Runs.log(rig, subject)
-  pass = Rigs.reply(rig, subject)
-  failure = pass.replace(`"passed":true`, `"passed":false`)
-  Console.print(match manner.output {
-    :pass => pass
-    :cut_pass => pass[..pass.size - 9]
-    :old_pass => pass.replace("B7", "B6")
-    :blank_pass => pass.replace("B7", "")
-    :silence => ""
-    :failure => failure
-    :cut_failure => failure[..failure.size - 9]
-    :noisy_failure => "booting\n{failure}\ncore dumped"
-    :blank_failure => failure.replace("B7", "")
-    :cut_blank_failure => failure[..failure.size - 9].replace("B7", " ")
-    :old_failure => failure.replace("B7", "B6")
-    :cut_old_failure => failure[..failure.size - 9].replace("B7", "B6")
-  })
-
-  if manner.ending is :hangs { _ = tasks.sleep(100h) }
-  if manner.ending is :errs { 1 } else { 0 }
-}
-
-// air1 is half of both pairs, and each of them has two candidates for its other half.
-fn shown_by(passed: [Text]) -> Int {
-  [["air2", "sea2"], ["sea1", "ice1"]].count(
-    partners => passed.has("air1") and partners.any(partner => passed.has(partner))
-  )
-}
-
 test "however drivers end, each verdict is final and the report agrees with the rigs' log" (
   manners: Manners,
 ) with scenarios {
-  with_driver(["r0 air sea ice", "r1 air sea", "r2 air ice"], unreliable_driver, () => {
-    Runs.set_manners(manners)
+  with_lab(five_tests(["r0 air sea ice", "r1 air sea", "r2 air ice"]), () => {
+    Rigs.set_manners(manners)
     ended = simulate(only: [], () => run_command("{command} --timeout 15m"))
-    runs = Runs.all()
+    runs = Rigs.runs()
     for at, run in runs {
       citation = "{run.test} on {run.rig}"
       if run.has_passed() or run.has_failed() {
@@ -452,7 +271,7 @@ test "however drivers end, each verdict is final and the report agrees with the 
       has_hung = run.manner.ending is :hangs
       expect warnings.is_empty()
         == (run.has_passed() or run.manner.output is :failure and not has_hung)
-      if run.manner.output is :old_failure | :cut_old_failure {
+      if run.has_failed_elsewhere() {
         expect warnings == ["  {citation}: it failed on the wrong build, \"B6\""]
       } else {
         expect warnings.any(line => line.ends_with("it timed out")) == has_hung
@@ -467,13 +286,9 @@ test "however drivers end, each verdict is final and the report agrees with the 
   })
 }
 
-const saving = "{command} --results saved"
-
-fn saved_result(number: Int) -> Text? { read_file("saved/result-{number.zero_pad(6)}.mcdc") }
-
 test "a second invocation carries on from the saved results, and runs nothing again"
     with scenarios {
-  with_lab(["r0 air ice", "r1 sea"], () => {
+  with_lab(five_tests(["r0 air ice", "r1 sea"]), () => {
     Rigs.set_trace("sea1", "TF=F", false)
     first = run_command(saving)
     expect first.exit_code == 0 and first.stdout.contains("sea1: FAILED on r1")
@@ -486,9 +301,9 @@ test "a second invocation carries on from the saved results, and runs nothing ag
 }
 
 test "a failure that's printed before Ctrl-C stops its driver is saved" with scenarios {
-  with_lab(["r0 air sea ice"], () => {
+  with_lab(five_tests(["r0 air sea ice"]), () => {
     Rigs.set_trace("air1", "TT=T", false)
-    Rigs.hang("after air1")
+    Rigs.hang_after_printing("air1")
     process = start_command(saving)
     wait(1h)
     process.signal(:int)
@@ -503,7 +318,7 @@ test "a failure that's printed before Ctrl-C stops its driver is saved" with sce
 }
 
 test "a second mcdc is refused the folder, until the first is killed" with scenarios {
-  with_lab(["r0 air sea ice"], () => {
+  with_lab(five_tests(["r0 air sea ice"]), () => {
     Rigs.allow_kills()
     process = start_command(saving)
     wait(11m + 30s)
@@ -520,7 +335,7 @@ test "a second mcdc is refused the folder, until the first is killed" with scena
 }
 
 test "no rig is touched if a result is damaged, or the folder can't be written" with scenarios {
-  with_lab(["r0 air sea ice"], () => {
+  with_lab(five_tests(["r0 air sea ice"]), () => {
     is_damaged = each(true, false)
     if is_damaged { write_file("saved/result-000001.mcdc", "") } else { set_disk_fault(:full) }
     ended = run_command(saving)
@@ -532,13 +347,17 @@ test "no rig is touched if a result is damaged, or the folder can't be written" 
 }
 
 test "if a result can't be saved, the jobs under way end and no more start" with scenarios {
-  with_lab(["r0 air", "r1 sea", "r2 ice"], () => {
-    tests: [Str] = ["air1 air TTT", "air2 air FTT", "sea1 sea TFT", "ice1 ice TTF"]
-    write_file("plan.json", plan_text("a and b and c", ["r0 air", "r1 sea", "r2 ice"], tests))
-    Rigs.set_trace("air1", "TTT=T", true)
+  tests: List<(Text, Text)> = [
+    ("air1", "TTT=T"),
+    ("air2", "FTT=F"),
+    ("sea1", "TFT=F"),
+    ("ice1", "TTF=F"),
+  ]
+  rigs: List<Text> = ["r0 air", "r1 sea", "r2 ice"]
+  with_lab(Lab { expression: "a and b and c", rigs, tests }, () => {
     Rigs.set_trace("sea1", "TFT=F", false)
-    Rigs.hang("after sea1")
-    Rigs.delay("configure r2 ice", 12m)
+    Rigs.hang_after_printing("sea1")
+    Rigs.set_pace("configure r2 ice", :takes(12m))
     process = start_command("{saving} --timeout 15m")
     wait(5m)
     set_disk_fault(:full)
@@ -560,7 +379,7 @@ test "if a result can't be saved, the jobs under way end and no more start" with
 }
 
 test "a folder is refused if it's replaced while its results are being read" with scenarios {
-  with_lab(["r0 air sea ice"], () => {
+  with_lab(five_tests(["r0 air sea ice"]), () => {
     _ = run_command(saving)
     files = saved_files()
     set_disk_fault(:stalled("saved/result-000002.mcdc"))
@@ -575,9 +394,9 @@ test "a folder is refused if it's replaced while its results are being read" wit
 }
 
 test "Ctrl-C doesn't hide that a result couldn't be saved" with scenarios {
-  with_lab(["r0 air sea ice"], () => {
+  with_lab(five_tests(["r0 air sea ice"]), () => {
     Rigs.set_trace("air1", "TT=T", false)
-    Rigs.hang("after air1")
+    Rigs.hang_after_printing("air1")
     process = start_command(saving)
     wait(1h)
     set_disk_fault(:full)
@@ -589,7 +408,7 @@ test "Ctrl-C doesn't hide that a result couldn't be saved" with scenarios {
 
 test "Ctrl-C during a save waits for it, and calls no test interrupted that hadn't begun"
     with scenarios {
-  with_lab(["r0 air sea ice"], () => {
+  with_lab(five_tests(["r0 air sea ice"]), () => {
     process = start_command(saving)
     wait(5m)
     set_disk_fault(:slow(4s))
@@ -602,39 +421,27 @@ test "Ctrl-C during a save waits for it, and calls no test interrupted that hadn
 }
 
 test "results that come in at once are taken in in the order in which they counted" with scenarios {
-  with_lab(["r0 air", "r1 air", "r2 sea", "r3 ice"], () => {
+  with_lab(five_tests(["r0 air", "r1 air", "r2 sea", "r3 ice"]), () => {
     first = simulate(only: [], () => run_command(saving))
     expect first.exit_code == 0 and run_command(saving).stdout == first.stdout
   })
 }
 
-fn saved_files() -> List<Text> {
-  List.filled_by(20, at => saved_result(at + 1)).filter_map(text => text)
-}
-
-fn LoggedRun.is_in(self, files: [Text]) -> Bool {
-  files.any(text => text.contains("\n\{\"test\":\"{@test}\",\"rig\":\"{@rig}\""))
-}
-
-fn LoggedRun.has_failed_elsewhere(self) -> Bool {
-  @manner.output is :old_failure | :cut_old_failure
-}
-
 test "however drivers end, just the verdicts and failures are saved, and they're reported again" (
   manners: Manners,
 ) with scenarios {
-  with_driver(["r0 air sea ice", "r1 air sea", "r2 air ice"], unreliable_driver, () => {
-    Runs.set_manners(manners)
+  with_lab(five_tests(["r0 air sea ice", "r1 air sea", "r2 air ice"]), () => {
+    Rigs.set_manners(manners)
     first = run_command("{saving} --timeout 15m")
-    (runs, files) = (Runs.all(), saved_files())
-    Runs.set_manners([])  // Nothing more goes wrong, so any warning is from a saved result.
+    (runs, files) = (Rigs.runs(), saved_files())
+    Rigs.set_manners([])  // Nothing more goes wrong, so any warning is from a saved result.
     second = run_command("{saving} --timeout 15m")
     for run in runs {
       has_verdict = run.has_passed() or run.has_failed()
       is_kept = has_verdict or run.has_failed_elsewhere()
       expect run.is_in(files) == is_kept
       if has_verdict {
-        expect Runs.all()[runs.size..].all(later => later.test != run.test)
+        expect Rigs.runs()[runs.size..].all(later => later.test != run.test)
       }
 
       // Each line that cites the run is in the next report, unless it tells of a fault.
@@ -650,12 +457,12 @@ test "however drivers end, just the verdicts and failures are saved, and they're
 
 test "whenever mcdc is killed or its disk fails, no result that has counted is lost"
     with scenarios {
-  with_driver(["r0 air", "r1 sea ice"], unreliable_driver, () => {
+  with_lab(five_tests(["r0 air", "r1 sea ice"]), () => {
     outputs: [Output; 2] = each([:pass, :failure], [:failure, :pass])
-    Runs.set_manners(outputs.map(output => Manner { output, ending: :exits }))
+    Rigs.set_manners(outputs.map(output => Manner { output, ending: :exits }))
     Rigs.allow_kills()
     first = simulate(() => run_command(saving))
-    (runs, jobs, files) = (Runs.all(), Rigs.jobs(), saved_files())
+    (runs, jobs, files) = (Rigs.runs(), Rigs.jobs(), saved_files())
     for run in runs {
       // Only a verdict lets a rig go straight on to another test, so that had to be on disk.
       own = jobs.filter(job => job.contains(" {run.rig} "))
@@ -669,7 +476,7 @@ test "whenever mcdc is killed or its disk fails, no result that has counted is l
     second = run_command(saving)
     expect second.stderr.starts_with("mcdc: took in {files.size} saved result")
     for run in runs.filter(each => each.is_in(files)) {
-      expect Runs.all().count(each => each.test == run.test) == 1
+      expect Rigs.runs().count(each => each.test == run.test) == 1
       expect second.stdout.contains("{run.test}: FAILED on {run.rig}") == run.has_failed()
     }
 
@@ -681,7 +488,7 @@ test "whenever mcdc is killed or its disk fails, no result that has counted is l
 
 test "a distrusted rig is left alone and its results set aside, but only while it's named"
     with scenarios {
-  with_lab(["r0 air ice", "r1 sea"], () => {
+  with_lab(five_tests(["r0 air ice", "r1 sea"]), () => {
     first = run_command(saving)
     (jobs, files) = (Rigs.jobs(), saved_files())
     second = run_command("{saving} --distrust r1")
@@ -696,7 +503,7 @@ test "a distrusted rig is left alone and its results set aside, but only while i
 }
 
 test "a rig can be distrusted with no folder, and so can every rig" with scenarios {
-  with_lab(["r0 air ice", "r1 sea"], () => {
+  with_lab(five_tests(["r0 air ice", "r1 sea"]), () => {
     ended = run_command("--distrust r0 --distrust r1 --distrust r0 {command}")
     expect ended.exit_code == 1 and Rigs.jobs().is_empty()
     expect ended.stdout.count("has no result, as no rig could run it") == 5
@@ -704,7 +511,7 @@ test "a rig can be distrusted with no folder, and so can every rig" with scenari
 }
 
 test "no rig is touched if a distrusted one is unknown" with scenarios {
-  with_lab(["r0 air sea ice"], () => {
+  with_lab(five_tests(["r0 air sea ice"]), () => {
     ended = run_command("{each(command, saving)} --distrust R0 --distrust r0 --distrust r")
     expect ended.exit_code == 2 and ended.stdout.is_empty() and Rigs.jobs().is_empty()
     expect ended.stderr.ends_with(`a saved result has a rig named "R0" or "r"` + "\n")
@@ -713,8 +520,7 @@ test "no rig is touched if a distrusted one is unknown" with scenarios {
 
 test "any saved result makes its rig known, though both it and its test have left the plan"
     with scenarios {
-  with_lab(["r0 air sea ice"], () => {
-    write_file("plan.json", plan_text("a", ["r0 air"], ["air1 air T"]))
+  with_lab(Lab { expression: "a", rigs: ["r0 air"], tests: [("air1", "T=T")] }, () => {
     (passed, build) = each((true, "B7"), (false, "B7"), (false, "B6"))
     Rigs.set_reply("r0", "air1", trace_text("air1", "T=T", passed, build))
     _ = run_command(saving)
@@ -728,11 +534,11 @@ test "any saved result makes its rig known, though both it and its test have lef
 test "however drivers ended, distrusting a rig hides its evidence and none of its failures" (
   manners: Manners,
 ) with scenarios {
-  with_driver(["r0 air sea ice", "r1 air sea", "r2 air ice"], unreliable_driver, () => {
-    Runs.set_manners(manners)
+  with_lab(five_tests(["r0 air sea ice", "r1 air sea", "r2 air ice"]), () => {
+    Rigs.set_manners(manners)
     _ = run_command("{saving} --timeout 15m")
-    (runs, jobs, files) = (Runs.all(), Rigs.jobs(), saved_files())
-    Runs.set_manners([])
+    (runs, jobs, files) = (Rigs.runs(), Rigs.jobs(), saved_files())
+    Rigs.set_manners([])
     rig = runs[manners.size % runs.size].rig
     report = run_command("{saving} --distrust {rig}").stdout
     expect not Rigs.jobs()[jobs.size..].any(job => job.contains(" {rig} "))
@@ -749,7 +555,7 @@ test "however drivers ended, distrusting a rig hides its evidence and none of it
     citing = report.lines().filter(line => line.contains(" {rig}")).map(line => Text(line))
     expect citing.sorted() == expected.sorted()
 
-    trusted = Runs.all().filter(run => run.has_passed() and run.rig != rig).map(run => run.test)
+    trusted = Rigs.runs().filter(run => run.has_passed() and run.rig != rig).map(run => run.test)
     expect report.starts_with("Build B7: {shown_by(trusted)} of 2 conditions shown")
   })
 }
@@ -776,44 +582,16 @@ fn hold_up(process: HostProcess, hold_ups: [HoldUp]) -> Duration {
   total
 }
 
-// Left to itself, air1 takes 3 s. A simulated pipe never fills, so it twice waits for mcdc, as it
-// would to print a long trace.
-fn wordy_driver(_name: Str) -> u8 {
-  [verb, rig, subject] = Env.args() else panic("a driver gets three arguments")
-  _ = Rigs.begin(verb, rig, subject)
-  Rigs.end(rig)
-  if verb != "run" { return 0 }
-  if subject == "air1" {
-    for _ in 0..2 {
-      _ = tasks.sleep(1s)
-      while Rigs.is_held_up() { _ = tasks.sleep(50ms) }
-    }
-
-    _ = tasks.sleep(1s)
-  }
-
-  io.write_stdout(Rigs.reply(rig, subject)) catch _ { return 1 }
-  if Rigs.is_hung("after {subject}") { _ = tasks.sleep(100h) }
-  0
-}
-
-// air1 gives this verdict, and air2 passes.
-fn with_wordy_lab(passed: Bool, scene: fn()) {
-  with_driver(["r0 air sea ice"], wordy_driver, () => {
-    write_file("plan.json", plan_text("a", ["r0 air"], two_tests))
-    Rigs.set_trace("air1", "T=T", passed)
-    Rigs.set_trace("air2", "F=F", true)
-    scene()
-  })
-}
-
 test "however mcdc is held up, the report is the same, and a driver that hangs is stopped in time" (
   hold_ups: HoldUps,
   passed: Bool,
   hangs: Bool,
 ) with scenarios {
-  with_wordy_lab(passed, () => {
-    if hangs { Rigs.hang("after air1") }
+  with_lab(two_tests(["r0 air"]), () => {
+    Rigs.set_trace("air1", "T=T", passed)
+    Rigs.set_pace("run r0 air1", :wordy)
+    for job in ["configure r0 air", "run r0 air2"] { Rigs.set_pace(job, :takes(0s)) }
+    if hangs { Rigs.hang_after_printing("air1") }
     undisturbed = run_command("{command} --timeout 3500ms")
     expect undisturbed.stdout.contains("it timed out") == hangs
 
@@ -826,16 +604,6 @@ test "however mcdc is held up, the report is the same, and a driver that hangs i
   })
 }
 
-// A test runs until it's told to stop, and gives its verdict 8 s later.
-fn careful_driver(name: Str) -> u8 {
-  [verb, rig, subject] = Env.args() else panic("a driver gets three arguments")
-  if verb != "run" { return fake_driver(name) }
-  _ = sockets.until_signal([:term], forever, () => tasks.sleep(forever))
-  _ = tasks.sleep(8s)
-  Console.print(Rigs.reply(rig, subject))
-  0
-}
-
 // Ctrl-C is pressed again after each of these times, in units of 10 ms, during a hold-up or not.
 data Press { after: u8, is_held_up: Bool }
 type Presses = List<Press> where it.size <= 3
@@ -843,7 +611,8 @@ type Presses = List<Press> where it.size <= 3
 test "however often Ctrl-C is pressed, the drivers have their time and all is as after one press" (
   presses: Presses,
 ) with scenarios {
-  with_driver(["r0 air sea ice"], careful_driver, () => {
+  with_lab(five_tests(["r0 air sea ice"]), () => {
+    Rigs.set_pace("run r0 air1", :careful)
     Rigs.set_trace("air1", "TT=T", false)
     [once, again] = [[], presses].map(further => {
       scenarios.remove_file("saved/result-000001.mcdc")
