@@ -1,4 +1,4 @@
-import ./samples { begin_test, observing, run_test, small_plan, trace_text }
+import ./samples { begin_test, label, observing, run_test, small_plan, trace_text }
 
 fn two_rigs(tests: [Str]) -> Campaign {
   Campaign.new(small_plan("a and b", ["r0 air sea", "r1 air"], tests))
@@ -85,16 +85,12 @@ test "a failure on the wrong build is still told of once its test is dropped" {
     == [Warning { rig: "r0", test: "T2", message: `it failed on the wrong build, "B6"` }]
 }
 
-// The result is from a rig that isn't in the plan.
-fn saved(test: Str, passed: Bool = true) -> Label {
-  Label { test, rig: "gone", passed, build: "B7", plan_build: "B7" }
-}
-
+// The saved results are from "gone", a rig that isn't in the plan.
 fn warned(test: Str, message: Str) -> Warning { Warning { rig: "gone", test, message } }
 
 test "a saved run pairs with a new one, and gets a redundant test dropped" {
   var campaign = two_rigs(["T0 air TT", "T1 air FT", "T2 air FT"])
-  campaign.take_in(saved("T1"), trace_text("T1", "FT=F"))
+  campaign.take_in(label("T1", "gone"), trace_text("T1", "FT=F"))
   run_test(edit campaign, 0, 0, "TT=T")
   expect campaign.statuses == [:finished, :finished, :dropped]
   expect campaign.evidence.runs.map(run => run.rig) == ["gone", "r0"]
@@ -103,9 +99,9 @@ test "a saved run pairs with a new one, and gets a redundant test dropped" {
 test "a saved verdict counts though its test has been dropped, but a second one doesn't" {
   var campaign = two_rigs(["T0 air FF"])
   expect campaign.statuses == [:dropped]
-  failure = Label { ..saved("T0", passed: false), cut_short: "it timed out" }
+  failure = Label { ..label("T0", "gone", passed: false), cut_short: "it timed out" }
   campaign.take_in(failure, trace_text("T0", "", passed: false))
-  expect campaign.take_in(saved("T0"), trace_text("T0", "")) fails SecondVerdict {}
+  expect campaign.take_in(label("T0", "gone"), trace_text("T0", "")) fails SecondVerdict {}
   expect campaign.statuses == [:finished]
     and campaign.evidence.runs.map(run => run.passed) == [false]
   expect campaign.warnings == [warned("T0", "not evidence: the driver was cut short: it timed out")]
@@ -113,8 +109,8 @@ test "a saved verdict counts though its test has been dropped, but a second one 
 
 test "of a test that has left the plan, only failures are mentioned" {
   var campaign = two_rigs(["T0 air TT"])
-  failure = Label { ..saved("T2", passed: false), cut_short: "it timed out" }
-  campaign.take_in(saved("T1"), trace_text("T1", "FT=T TF=F"))
+  failure = Label { ..label("T2", "gone", passed: false), cut_short: "it timed out" }
+  campaign.take_in(label("T1", "gone"), trace_text("T1", "FT=T TF=F"))
   campaign.take_in(Label { ..failure, build: "B6" }, trace_text("T2", "", false, "B6"))
   campaign.take_in(failure, trace_text("T2", "FT=T", passed: false))
   expect campaign.evidence.runs.is_empty()
@@ -127,19 +123,19 @@ test "of a test that has left the plan, only failures are mentioned" {
 test "a saved verdict stands when a condition named `passed` comes or goes" {
   output = `{"evaluations":[{"values":{"passed":false}`
   var campaign = Campaign.new(small_plan("passed", ["r0 air"], ["T0 air"]))
-  campaign.take_in(saved("T0", passed: false), output)
+  campaign.take_in(label("T0", "gone", passed: false), output)
   expect campaign.statuses == [:finished] and not campaign.evidence.runs[0].passed
 
   campaign = two_rigs(["T0 air TT"])
   elsewhere = `{"build":"B6","passed":false} ` + output
-  campaign.take_in(Label { ..saved("T0", passed: false), build: "B6" }, elsewhere)
+  campaign.take_in(label("T0", "gone", passed: false, build: "B6"), elsewhere)
   expect campaign.statuses == [:waiting]
 }
 
 test "output that disagrees with its saved verdict isn't evidence" {
   var campaign = two_rigs(["T0 air TT"])
   output = each(trace_text("T0", "TT=T", passed: false), trace_text("T0", "TT=T", build: "B6"))
-  campaign.take_in(saved("T0"), output)
+  campaign.take_in(label("T0", "gone"), output)
   expect campaign.evidence.runs[0].passed and campaign.evidence.runs[0].evaluations.is_empty()
 }
 

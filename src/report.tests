@@ -1,5 +1,5 @@
 import ./result_file { Label }
-import ./samples { begin_test, run_test, small_plan, trace_text }
+import ./samples { begin_test, label, run_test, small_plan, trace_text }
 import ./trace
 
 test "a report has the pairs, what each other condition lacks, and every test's fate" {
@@ -58,16 +58,12 @@ test "a rig's words can't move the cursor, break a line or reverse the text of a
     and report.char_list().all(c => c == '\n' or not c.is_unsafe_to_print())
 }
 
-fn saved_on_r1(test: Str, passed: Bool = true, build: Str = "B7") -> Label {
-  Label { test, rig: "r1", passed, build, plan_build: "B7" }
-}
-
 test "a distrusted rig's passes are set aside with their warnings, and are no half of a pair" {
   tests: [Str] = ["T0 air TT", "T1 air FT", "T2 air FF", "T3 air FT", "T4 sea TF"]
   var campaign = Campaign.new(small_plan("a and b", ["r0 air", "r1 air sea"], tests), ["r1"])
-  campaign.take_in(saved_on_r1("T0"), trace_text("T0", "TT=T FF=T"))
-  campaign.take_in(saved_on_r1("T1"), trace_text("T1", "FT=F"))
-  campaign.take_in(saved_on_r1("T2"), trace_text("T2", "FF=F"))
+  campaign.take_in(label("T0", "r1"), trace_text("T0", "TT=T FF=T"))
+  campaign.take_in(label("T1", "r1"), trace_text("T1", "FT=F"))
+  campaign.take_in(label("T2", "r1"), trace_text("T2", "FF=F"))
   run_test(edit campaign, 0, 3, "FT=F FF=T")
   expect render(campaign) == """
     Build B7: 0 of 2 conditions shown
@@ -94,10 +90,10 @@ test "a distrusted rig's passes are set aside with their warnings, and are no ha
 
 test "distrusting a rig hides none of its failures" {
   var campaign = Campaign.new(small_plan("a", ["r0 air"], ["T0 air T", "T1 air F"]), ["r1"])
-  cut_short = Label { ..saved_on_r1("T0", passed: false), cut_short: "it timed out" }
+  cut_short = Label { ..label("T0", "r1", passed: false), cut_short: "it timed out" }
   campaign.take_in(cut_short, trace_text("T0", "T=F", passed: false))
-  campaign.take_in(saved_on_r1("T1", false, "B6"), trace_text("T1", "", false, "B6"))
-  campaign.take_in(saved_on_r1("T2", passed: false), trace_text("T2", "", passed: false))
+  campaign.take_in(label("T1", "r1", false, "B6"), trace_text("T1", "", false, "B6"))
+  campaign.take_in(label("T2", "r1", passed: false), trace_text("T2", "", passed: false))
   expect render(campaign).ends_with("""
     Tests
       T0: FAILED on r1

@@ -1,6 +1,6 @@
 import file_details
 import system { FakeDisk }
-import ./samples { small_plan, trace_text }
+import ./samples { label, small_plan, trace_text }
 
 with Fs, Disk, FileInfo, FileControl = FakeDisk.new()
 
@@ -13,15 +13,11 @@ fn open_folder() -> Folder {
   open("saved", edit campaign)
 }
 
-fn passed(test: Str) -> Label {
-  Label { test, rig: "r0", passed: true, build: "B7", plan_build: "B7" }
-}
-
 // Saves a pass of T1, and then one of T0.
 fn save_both() {
   folder = open_folder()
-  first = folder.save(folder.found, passed("T1"), trace_text("T1", "F=F"))
-  expect folder.save(first, passed("T0"), trace_text("T0", "T=T")) == 2
+  first = folder.save(folder.found, label("T1", "r0"), trace_text("T1", "F=F"))
+  expect folder.save(first, label("T0", "r0"), trace_text("T0", "T=T")) == 2
 }
 
 // Returns why the folder is refused, having checked that nothing in it has changed.
@@ -58,8 +54,8 @@ test "other files are left alone, however much they look like results" {
 
 test "a save doesn't replace a result that a failed one left" {
   folder = open_folder()
-  _ = folder.save(0, passed("T1"), "")
-  expect folder.save(0, passed("T0"), "") == 2
+  _ = folder.save(0, label("T1", "r0"), "")
+  expect folder.save(0, label("T0", "r0"), "") == 2
 }
 
 test "a folder is refused while it's in use, and no longer" {
@@ -70,7 +66,7 @@ test "a folder is refused while it's in use, and no longer" {
 }
 
 test "a folder is refused if even a failure on the wrong build was saved under another plan's" {
-  _ = open_folder().save(0, Label { ..passed("T9"), passed: false, plan_build: "B6" }, "")
+  _ = open_folder().save(0, Label { ..label("T9", "r0", passed: false), plan_build: "B6" }, "")
   expect refusal() == `saved has results for build "B6", but the plan is for "B7"`
 }
 
@@ -89,7 +85,7 @@ test "a result that's damaged or missing is named" {
 
 test "a second verdict for a test is damage" {
   save_both()
-  _ = open_folder().save(2, passed("T0"), "")
+  _ = open_folder().save(2, label("T0", "r0"), "")
   expect refusal()
     == "saved/result-000003.mcdc: this saved result is damaged: it's a second verdict for T0"
 }
@@ -122,7 +118,7 @@ test "whatever becomes of its name, a result is saved in the folder that was ope
   var is_in_place = true, is_named = true, count = 0
   for event in events {
     if event is :save {
-      number: Size? = folder.save(count, passed("T{count}"), "") catch _ { none }
+      number: Size? = folder.save(count, label("T{count}", "r0"), "") catch _ { none }
       if is_named { count += 1 }
       expect number == if is_named { count } else { none }
     } else {
@@ -155,6 +151,6 @@ test "no link in the folder gets a file changed or made" {
 
   // To go round this link would leave a folder that's refused, with no word of it.
   file_details.make_symlink(system.any_path(target), "saved/result-000003.mcdc")
-  expect folder.save(2, passed("T2"), "") fails io.Error { reason: :exists, .. }
+  expect folder.save(2, label("T2", "r0"), "") fails io.Error { reason: :exists, .. }
   expect Fs.files == before
 }

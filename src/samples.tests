@@ -3,6 +3,7 @@ import json
 import ./campaign { Campaign }
 import ./evidence { Evaluation, Run }
 import ./plan { Plan, RigId, TestId, Vector }
+import ./result_file { Label }
 import ./trace { Trace }
 
 // Writes a plan whose one decision, `warn`, has the conditions a, b and so on. A rig is written as
@@ -50,6 +51,11 @@ pub fn trace_text(test: Str, observed: Str, passed: Bool = true, build: Str = "B
     + `"evaluations":[`
     + evaluations.join(",")
     + `]}`
+}
+
+// Labels a result that was saved under a plan from `plan_text`.
+pub fn label(test: Str, rig: Str, passed: Bool = true, build: Str = "B7") -> Label {
+  Label { test, rig, passed, build, plan_build: "B7" }
 }
 
 pub fn evaluation(letters: Str, outcome: Bool) -> Evaluation {
