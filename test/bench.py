@@ -70,7 +70,7 @@ class Lab:
     def write_trace(self, name, passed=True, **fields):
         """The verdict comes last, so it's lost unless all of the trace is read."""
         trace = {"test": name, "build": "B", "evaluations": [evaluation(name)], **fields}
-        self.write(name, json.dumps({**trace, "passed": passed}) + "\n")
+        self.write(name, json.dumps({**trace, "passed": passed}))
 
     def write_driver(self, configure="", run='cat "$2"', **scripts):
         """Each of these is a shell script, which gets the rig and then the setup or the test.
