@@ -3,6 +3,7 @@ import json, os, re, signal, subprocess, sys, tempfile, time, traceback
 from concurrent.futures import ThreadPoolExecutor
 from pathlib import Path
 
+DEMO = Path(__file__).resolve().parent.parent / "demo"
 CASES = []
 
 
