@@ -48,6 +48,33 @@ test "a trace that differs from its prediction leads to a new partner" with scen
   })
 }
 
+test "a test that evaluates a decision both ways still needs a partner" with scenarios {
+  tests: List<(Text, Text)> = [("air1", "TT=T FT=F"), ("air2", "FF=F"), ("air3", "TF=F")]
+  with_lab(Lab { expression: "a and b", rigs: ["r0 air"], tests }, () => {
+    ended = run_command(command)
+    expect ended.exit_code == 1
+    expect ended.stdout == """
+      Build B7: 1 of 2 conditions shown
+
+      Evidence pairs
+        warn: b
+          a=T b=T -> T  (air1 on r0)
+          a=T b=F -> F  (air3 on r0)
+
+      Conditions lacking a pair
+        warn: a
+          a=T b=T -> T  (air1 on r0)
+          another test has to observe a=F b=T -> F
+
+      Tests
+        air1: passed on r0
+        air2: dropped, as it was predicted to show nothing
+        air3: passed on r0
+
+      """
+  })
+}
+
 test "a failed test isn't evidence, and what it would have shown is lacking" with scenarios {
   with_lab(five_tests(["r0 air sea ice", "r1 air sea ice"]), () => {
     Rigs.set_trace("air1", "TT=T", false)

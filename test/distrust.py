@@ -113,6 +113,43 @@ Tests
 
 
 @case
+def a_failure_that_was_cut_short_loses_its_warning_only_while_its_rig_is_distrusted():
+    lab = Lab()
+    lab.write_driver(f="cat f; exec sleep 20")
+    lab.write_trace("f", passed=False)
+    first = lab.run(1, *SAVING, "--timeout", "2s").expect_report("""\
+Build B: 0 of 1 condition shown
+
+Conditions lacking a pair
+  d: a
+    a=T -> T  (t on r1)
+    another test has to observe a=F -> F
+
+Tests
+  t: passed on r1
+  f: FAILED on r1
+
+Warnings
+  f on r1: not evidence: the driver was cut short: it timed out
+""")
+    assert "took in 0 saved results" in first.errors
+
+    without = lab.run(1, *SAVING, "--distrust", "r1").expect_report("""\
+Build B: 0 of 1 condition shown
+
+Conditions lacking a pair
+  d: a
+    no passing test observed values at which it decides the outcome
+
+Tests
+  t: set aside, as r1 is distrusted
+  f: FAILED on r1
+""")
+    assert "took in 2 saved results" in without.errors
+    assert "took in 2 saved results" in lab.run(1, *SAVING).expect_report(first.report).errors
+
+
+@case
 def a_rig_that_nothing_names_is_refused():
     lab, _ = after_r1_has_got_tt2_dropped()
     assert "r9" in lab.run(2, *SAVING, "--distrust", "r1", "--distrust", "r9").expect_report("").errors

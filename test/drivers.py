@@ -2,7 +2,7 @@
 """Runs the built program against real drivers that fail, hang, crash or leave processes behind."""
 import subprocess
 from signal import SIGTERM
-from bench import DEMO, Lab, case, run_cases
+from bench import DEMO, Lab, case, evaluation, run_cases
 
 DEMO_PLAN = DEMO / "plan.json"
 DEMO_RIGS = ["iron-bird", "bench"]
@@ -35,6 +35,106 @@ def a_failure_with_no_evaluations_gets_no_second_chance():
     lab.write_driver(t="if mkdir failed 2> /dev/null; then cat failure; exit 1; fi; cat t")
     lab.run(1).expect_in_report("Build B: 0 of 1 condition shown", "t: FAILED on r1")
     assert lab.runs_of("t") == 1
+
+
+@case
+def a_rig_keeps_its_setup_after_a_failure_unless_the_driver_is_killed():
+    # The rig can only be configured once.
+    lab = Lab(["tt", "ft", "tf"])
+    lab.write_driver("mkdir once 2> /dev/null || exit 3", 'cat "$2"; exit 1', ft="cat ft; kill -KILL $$")
+    lab.write_trace("tt", passed=False)
+    lab.write_trace("ft", passed=False)
+    lab.run(1).expect_report("""\
+Build B: 0 of 2 conditions shown
+
+Conditions lacking a pair
+  d: a
+    no passing test observed values at which it decides the outcome
+  d: b
+    no passing test observed values at which it decides the outcome
+
+Tests
+  tt: FAILED on r1
+  ft: FAILED on r1
+  tf: has no result, as no rig could run it
+
+Warnings
+  ft on r1: not evidence: the driver was cut short: it ended with code 137
+  tf on r1: couldn't configure s: it ended with code 3
+""")
+
+
+@case
+def an_error_after_a_pass_is_a_fault_and_so_is_a_failure_in_quotes():
+    lab = Lab()
+    lab.write_driver(t="cat t; exit 1")
+    lab.write_trace("f", passed="false")
+    lab.run(1).expect_report("""\
+Build B: 0 of 1 condition shown
+
+Conditions lacking a pair
+  d: a
+    no passing test observed values at which it decides the outcome
+
+Tests
+  t: has no result, as no rig could run it
+  f: has no result, as no rig could run it
+
+Warnings
+  t on r1: couldn't run: it ended with code 1
+  f on r1: the trace can't be read: "passed": must be true or false
+""")
+
+
+@case
+def a_failure_that_arrives_long_after_its_driver_exits_is_missed():
+    lab = Lab()
+    lab.write_driver(t="(sleep 4; cat t) 2> /dev/null &")
+    lab.write_trace("t", passed=False)
+    lab.run(1).expect_report("""\
+Build B: 0 of 1 condition shown
+
+Conditions lacking a pair
+  d: a
+    a=F -> F  (f on r1)
+    another test has to observe a=T -> T
+
+Tests
+  t: has no result, as no rig could run it
+  f: passed on r1
+
+Warnings
+  t on r1: couldn't run: its output may be truncated
+""")
+
+
+@case
+def the_last_driver_that_is_given_runs_and_its_faulty_evaluations_are_left_out():
+    lab = Lab(["tt", "ft", "tf"])
+    lab.write_trace("ft", evaluations=[{**evaluation("ft"), "values": {"a": False, "b": None}}])
+    lab.write_trace("tf", evaluations=[{**evaluation("ff"), "outcome": True}, evaluation("tf")])
+    lab.run(1, "--driver", "sh", driver="false").expect_report("""\
+Build B: 1 of 2 conditions shown
+
+Evidence pairs
+  d: b
+    a=T b=T -> T  (tt on r1)
+    a=T b=F -> F  (tf on r1)
+
+Conditions lacking a pair
+  d: a
+    a=T b=T -> T  (tt on r1)
+    another test has to observe a=F b=T -> F
+
+Tests
+  tt: passed on r1
+  ft: passed on r1, but not as predicted
+  tf: passed on r1
+
+Warnings
+  ft on r1: not evidence: d: b has no value
+  tf on r1: not evidence: d: a=F b=F -> T contradicts its expression
+""")
 
 
 def start_with_rigs_that_hang(lab, *options):

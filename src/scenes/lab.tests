@@ -12,7 +12,11 @@ pub const saving = "{command} --results saved"
 pub data Lab { expression: Text, rigs: List<Text>, tests: List<(Text, Text)> }
 
 pub fn Lab.plan_text(self) -> Text {
-  tests = @tests.map(((name, observed)) => "{name} {setup_of(name)} {observed.cut('=').0}")
+  tests = @tests.map(((name, observed)) => {
+    predicted = observed.words().map(word => word.cut('=').0)
+    "{name} {setup_of(name)} {predicted.join(" ")}"
+  })
+
   plan_text(@expression, @rigs.map(rig => rig[..]), tests.map(test => test[..]))
 }
 
