@@ -4,24 +4,23 @@
 import ./campaign { Campaign }
 import ./evidence { Evaluation }
 import ./plan { Condition, Plan, RigId, TestId, Vector }
+import ./price { Price }
 
-// The halves of pairs that the plan predicts, for each condition.
-pub type Prospects { halves: Map<Condition, List<Half>> }
+// The pairs that the plan predicts, for each condition.
+pub type Prospects { by_condition: Map<Condition, List<Prospect>> }
 
-// `tests` are predicted to observe one half of a pair, and `partners` the other.
-data Half {
-  tests: List<TestId>,
-  other_half: Evaluation,
-  partners: List<TestId>,
-  by_setup: List<SetupMates>,
-}
+// Each of `tests` makes a pair with each of `partners`, but never with itself.
+data Pairs { tests: List<TestId> = [], partners: List<TestId> = [] }
 
-// Those of a half's tests and partners that have the same setup.
-data SetupMates {
-  tests: List<TestId> = [],
-  partners: List<TestId> = [],
-  quickest_partner: Duration = forever,
-}
+// The tests are all predicted to observe one half of a pair, and the partners `other_half`. Each
+// pair is also in another Prospect, the other way round.
+data Prospect { pairs: Pairs, other_half: Evaluation, in_one_setup: List<SetupMates> }
+
+// Pairs whose two tests need the same setup. `quickest_partner` is only kept for speed.
+data SetupMates { pairs: Pairs = Pairs {}, quickest_partner: Duration = forever }
+
+// A pair's tests run apart, each where its price is lowest, or together on one rig in one setup.
+type Placement = apart | together(RigId)
 
 // A waiting test that's worth running now. It's in one of the cheapest pairs for each condition in
 // `helps`. If there are none, it's a long shot: it has no partner in sight for some condition, but
@@ -36,18 +35,17 @@ data Cheapest { cost: Duration = forever, tests: Set<TestId> = Set() }
 
 // Whether every test that's mentioned is one of this plan's.
 pub spec fn Prospects.fits(self, plan: Plan) -> Bool {
-  every _, halves in @halves { are_within(halves, plan.tests.size) }
+  every _, prospects in @by_condition { are_within(prospects, plan.tests.size) }
 }
 
-spec fn are_within(halves: [Half], count: Int) -> Bool {
-  every half in halves {
-    are_below(half.tests, count)
-      and are_below(half.partners, count)
-      and every mates in half.by_setup { mates.is_within(count) }
+spec fn are_within(prospects: [Prospect], count: Int) -> Bool {
+  every prospect in prospects {
+    prospect.pairs.are_within(count)
+      and every mates in prospect.in_one_setup { mates.pairs.are_within(count) }
   }
 }
 
-spec fn SetupMates.is_within(self, count: Int) -> Bool {
+spec fn Pairs.are_within(self, count: Int) -> Bool {
   are_below(@tests, count) and are_below(@partners, count)
 }
 
@@ -69,45 +67,45 @@ pub fn Prospects.new(plan: Plan) -> Prospects {
     }
   }
 
-  var halves = Map<Condition, List<Half>>()
+  var by_condition = Map<Condition, List<Prospect>>()
   for vector, tests in predictors {
-    invariant every _, each in halves { are_within(each, plan.tests.size) }
+    invariant every _, each in by_condition { are_within(each, plan.tests.size) }
 
     expression = plan.decisions[vector.decision].expression
     predicted = Evaluation { vector, outcome: expression.outcome(vector.values) }
     for condition in vector.deciding_conditions(plan.decisions) {
-      invariant every _, each in halves { are_within(each, plan.tests.size) }
+      invariant every _, each in by_condition { are_within(each, plan.tests.size) }
 
       other_half = predicted.partner(condition.position)
-      partners: [TestId] = predictors.get(other_half.vector) else []
-      half = Half { tests, other_half, partners, by_setup: setup_mates(plan, tests, partners) }
-      halves.get_or_insert(condition, []).push(half)
+      pairs = Pairs { tests, partners: predictors.get(other_half.vector) else [] }
+      prospect = Prospect { in_one_setup: setup_mates(plan, pairs), pairs, other_half }
+      by_condition.get_or_insert(condition, []).push(prospect)
     }
   }
 
-  Prospects { halves }
+  Prospects { by_condition }
 }
 
-fn setup_mates(plan: Plan, tests: [TestId], partners: [TestId]) -> List<SetupMates> {
-  proved require are_below(tests, plan.tests.size) and are_below(partners, plan.tests.size)
-  claim every mates in result { mates.is_within(plan.tests.size) }
+fn setup_mates(plan: Plan, pairs: Pairs) -> List<SetupMates> {
+  proved require pairs.are_within(plan.tests.size)
+  claim every mates in result { mates.pairs.are_within(plan.tests.size) }
 
   var groups = Map<Str, SetupMates>()
-  for test in tests {
-    invariant every _, each in groups { each.is_within(plan.tests.size) }
+  for test in pairs.tests {
+    invariant every _, each in groups { each.pairs.are_within(plan.tests.size) }
 
-    groups.get_or_insert(plan.tests[test].setup, SetupMates {}).tests.push(test)
+    groups.get_or_insert(plan.tests[test].setup, SetupMates {}).pairs.tests.push(test)
   }
 
-  for partner in partners {
-    invariant every _, each in groups { each.is_within(plan.tests.size) }
+  for partner in pairs.partners {
+    invariant every _, each in groups { each.pairs.are_within(plan.tests.size) }
 
     edit mates = groups.get(plan.tests[partner].setup) else continue
-    mates.partners.push(partner)
+    mates.pairs.partners.push(partner)
     mates.quickest_partner = min(mates.quickest_partner, plan.tests[partner].run_time)
   }
 
-  groups.values().filter(mates => not mates.partners.is_empty())
+  groups.values().filter(mates => not mates.pairs.partners.is_empty())
 }
 
 // Returns the wanted tests, with the most helpful first, and otherwise in the plan's order.
@@ -115,25 +113,25 @@ pub fn Prospects.wanted(self, campaign: Campaign) -> List<Wanted> {
   proved require @fits(campaign.plan)
   claim every each in result { campaign.statuses.get(each.test) == :waiting }
 
-  costs = List.filled_by(campaign.statuses.size, test => remaining_cost(campaign, test))
+  lowest = List.filled_by(campaign.statuses.size, test => price.lowest(campaign, test))
   var helps = Map<TestId, List<Condition>>()
-  for condition, halves in @halves {
-    invariant every id, _ in helps { id < costs.size }
+  for condition, prospects in @by_condition {
+    invariant every id, _ in helps { id < lowest.size }
 
     if campaign.evidence.is_shown(condition) { continue }
-    cheapest = tests_in_cheapest_pairs(halves, costs, campaign)
+    cheapest = tests_in_cheapest_pairs(prospects, campaign, lowest)
     for test in cheapest {
-      invariant every id, _ in helps { id < costs.size }
+      invariant every id, _ in helps { id < lowest.size }
 
       helps.get_or_insert(test, []).push(condition)
     }
 
     if cheapest.is_empty() {
-      for half in halves {
-        invariant every id, _ in helps { id < costs.size }
+      for prospect in prospects {
+        invariant every id, _ in helps { id < lowest.size }
 
-        for test in half.tests {
-          invariant every id, _ in helps { id < costs.size }
+        for test in prospect.pairs.tests {
+          invariant every id, _ in helps { id < lowest.size }
 
           _ = helps.get_or_insert(test, [])
         }
@@ -142,63 +140,37 @@ pub fn Prospects.wanted(self, campaign: Campaign) -> List<Wanted> {
   }
 
   var wanted = helps.map((test, conditions) => Wanted { test, helps: conditions })
-  wanted.retain(each => campaign.statuses[each.test] is :waiting and costs[each.test] is not none)
+  wanted.retain(each => campaign.statuses[each.test] is :waiting and lowest[each.test] is not none)
   wanted.sort_by(each => (-each.helps.size, each.test))
   wanted
 }
 
-// Returns the rig time that a test would add to what's already under way, or none if it won't run.
-fn remaining_cost(campaign: Campaign, test: TestId) -> Duration? {
-  match campaign.statuses[test] {
-    :finished | :dropped => return none
-    :running(_) => return 0s
-    :waiting => if campaign.is_claimed(test) { return 0s }
-  }
-
-  var least: Duration? = none
-  for rig in 0..campaign.rigs.size {
-    cost = cost_on(campaign, rig, test) else continue
-    least = min(least else cost, cost)
-  }
-
-  least
-}
-
-// Returns the time that this rig would take over the test, with any reconfiguration.
-fn cost_on(campaign: Campaign, rig: RigId, test: TestId) -> Duration? {
-  run_time = try run_time_on(campaign, rig, test)
-  if campaign.is_committed_to_setup(rig, test) { return run_time }
-  campaign.plan.rigs[rig].reconfigure_time + run_time
-}
-
-fn run_time_on(campaign: Campaign, rig: RigId, test: TestId) -> Duration? {
-  if campaign.statuses[test] is not :waiting or not campaign.can_run(rig, test) { return none }
-  campaign.plan.tests[test].run_time
-}
-
-fn tests_in_cheapest_pairs(halves: [Half], costs: [Duration?], campaign: Campaign) -> Set<TestId> {
-  proved require are_within(halves, costs.size) and costs.size == campaign.plan.tests.size
-  claim every test in result { test < costs.size }
+// `lowest` has each test's lowest price.
+fn tests_in_cheapest_pairs(
+  prospects: [Prospect],
+  campaign: Campaign,
+  lowest: [Price?],
+) -> Set<TestId> {
+  proved require are_within(prospects, lowest.size) and lowest.size == campaign.plan.tests.size
+  claim every test in result { test < lowest.size }
+  claim never panics
 
   var cheapest = Cheapest {}
-  for half in halves {
-    if campaign.evidence.first_run_with(half.other_half) is not none {
-      for test in half.tests { cheapest.consider(test, costs[test] else continue) }
+  for prospect in prospects {
+    // If the other half has been observed, a test needs no partner to run.
+    if campaign.evidence.first_run_with(prospect.other_half) is not none {
+      for test in prospect.pairs.tests {
+        cheapest.consider(test, (lowest[test] else continue).total())
+      }
+
       continue
     }
 
-    cheapest.consider_pairs(half.tests, test => costs[test], half.partners, test => costs[test])
-
-    // Once a rig has been reconfigured for a test, a partner in that setup adds only its run.
-    for mates in half.by_setup {
-      if not mates.could_gain(campaign, costs, cheapest.cost) { continue }
+    cheapest.consider_pairs(prospect.pairs, :apart, campaign, lowest)
+    for mates in prospect.in_one_setup {
+      if not mates.could_gain(lowest, cheapest.cost) { continue }
       for rig in 0..campaign.rigs.size {
-        cheapest.consider_pairs(
-          mates.tests,
-          test => cost_on(campaign, rig, test),
-          mates.partners,
-          partner => run_time_on(campaign, rig, partner),
-        )
+        cheapest.consider_pairs(mates.pairs, :together(rig), campaign, lowest)
       }
     }
   }
@@ -206,11 +178,12 @@ fn tests_in_cheapest_pairs(halves: [Half], costs: [Duration?], campaign: Campaig
   cheapest.tests
 }
 
-// Whether one of the tests needs a reconfiguration, and sharing it could make a pair this cheap.
-fn SetupMates.could_gain(self, campaign: Campaign, costs: [Duration?], least: Duration) -> Bool {
-  @tests.any(test => {
-    cost = costs[test] else return false
-    cost + @quickest_partner <= least and cost > campaign.plan.tests[test].run_time
+// This is only for speed, and changes no choice. It saves trying these pairs on every rig, unless
+// one of the tests needs a reconfiguration, and sharing that could make a pair as cheap as `least`.
+fn SetupMates.could_gain(self, lowest: [Price?], least: Duration) -> Bool {
+  @pairs.tests.any(test => {
+    own = lowest[test] else return false
+    own.reconfiguration > 0s and own.total() + @quickest_partner <= least
   })
 }
 
@@ -219,18 +192,31 @@ fn Cheapest.consider(edit self, test: TestId, cost: Duration) {
   if cost == @cost { @tests.add(test) }
 }
 
-// Considers each test with its cheapest partner.
+// Considers each test with its cheapest partner. A pair costs the prices of its two tests, except
+// that two which run together pay for one reconfiguration.
 fn Cheapest.consider_pairs(
   edit self,
-  tests: [TestId],
-  own_cost: fn(TestId) -> Duration?,
-  partners: [TestId],
-  partner_cost: fn(TestId) -> Duration?,
+  pairs: Pairs,
+  placement: Placement,
+  campaign: Campaign,
+  lowest: [Price?],
 ) {
-  offers = two_cheapest(partners, partner_cost)
-  for test in tests {
+  offers = two_cheapest(pairs.partners, partner => {
+    own = try placement.price(partner, campaign, lowest)
+    if placement is :together(_) { own.run } else { own.total() }
+  })
+
+  for test in pairs.tests {
     partner = offers.first_where(offer => offer.test != test) else continue
-    @consider(test, partner.cost + (own_cost(test) else continue))
+    own = placement.price(test, campaign, lowest) else continue
+    @consider(test, own.total() + partner.cost)
+  }
+}
+
+fn Placement.price(self, test: TestId, campaign: Campaign, lowest: [Price?]) -> Price? {
+  match self {
+    :apart => lowest[test]
+    :together(rig) => price.on_rig(campaign, rig, test)
   }
 }
 
