@@ -35,6 +35,9 @@ data WrittenEvaluation { decision: Text, values: Map<Text, Bool?>, outcome: Bool
 
 WrittenTrace is Json
 
+// The build that a verdict is about, and the first of its names that had to be filled in.
+data Attribution { build: Text, blank_field: Text? }
+
 data Unusable { reason: Text }
 
 pub fn parse(source: [u8], plan: Plan, test: TestId) -> Trace {
@@ -67,7 +70,7 @@ pub fn parse(source: [u8], plan: Plan, test: TestId) -> Trace {
     succeeds and is_as_written(result, written, plan, test)
   }
 
-  resolve_all(decode(source), plan, test) catch invalid {
+  interpret(decode(source), plan, test) catch invalid {
     build = verdict.failed_build(source, expected(plan, test)) else fail invalid
     bare_failure(build, invalid.message)
   }
@@ -88,7 +91,7 @@ pub fn parse_saved(source: [u8], plan: Plan, test: TestId, passed: Bool, build: 
     result.evaluations.is_empty()
   }
 
-  found = resolve_all(decode(source), plan, test) catch invalid {
+  found = interpret(decode(source), plan, test) catch invalid {
     return Trace { build, passed, evaluations: [], warnings: [invalid.message] }
   }
 
@@ -144,28 +147,42 @@ fn decode(source: [u8]) -> WrittenTrace {
   }
 }
 
-fn resolve_all(written: WrittenTrace, plan: Plan, test: TestId) -> Trace {
+fn interpret(written: WrittenTrace, plan: Plan, test: TestId) -> Trace {
   require test < plan.tests.size
   claim succeeds == is_of_test(written, plan, test)
   claim if succeeds { is_as_written(result, written, plan, test) }
 
-  if not written.passed and written.test.is_blank() {
-    build: Str = if written.build.is_blank() { plan.build } else { written.build }
-    return bare_failure(build, "the trace names no test")
-  }
+  Attribution { build, blank_field } = attribute(written, plan, test)
+  if blank_field is some(field) { return bare_failure(build, "the trace names no {field}") }
+  (evaluations, warnings) = resolve_all(written.evaluations, plan)
+  Trace { build, passed: written.passed, evaluations, warnings }
+}
+
+// Settles whose verdict this is. A test that crashes its target can leave the driver with no names
+// to read, so in a failure a blank test or build means the expected one.
+fn attribute(written: WrittenTrace, plan: Plan, test: TestId) -> Attribution {
+  lacks_test = not written.passed and written.test.is_blank()
+  lacks_build = not written.passed and written.build.is_blank()
 
   // A driver that prints a stale file would otherwise credit this test with another's run.
-  if written.test != plan.tests[test].name {
+  if not lacks_test and written.test != plan.tests[test].name {
     fail InvalidTrace { message: "the trace is of another test, {json.quote(written.test)}" }
   }
 
-  // A test that crashes its target can leave the driver with no build to read.
-  if not written.passed and written.build.is_blank() {
-    return bare_failure(plan.build, "the trace names no build")
+  Attribution {
+    build: if lacks_build { plan.build } else { written.build },
+    blank_field: if lacks_test { "test" } else if lacks_build { "build" } else { none },
+  }
+}
+
+// Returns the evaluations that can be evidence, and why each of the others can't.
+fn resolve_all(written: [WrittenEvaluation], plan: Plan) -> (List<Evaluation>, List<Text>) {
+  claim every evaluation: Evaluation {
+    result.0.has(evaluation) == any each in written { records(each, evaluation, plan) }
   }
 
   var evaluations = Set<Evaluation>(), warnings = Set<Text>()
-  for each in written.evaluations {
+  for each in written {
     evaluation = resolve(each, plan) catch unusable {
       warnings.add(unusable.reason)
       continue
@@ -174,12 +191,7 @@ fn resolve_all(written: WrittenTrace, plan: Plan, test: TestId) -> Trace {
     evaluations.add(evaluation)
   }
 
-  Trace {
-    build: written.build,
-    passed: written.passed,
-    evaluations: evaluations.keys(),
-    warnings: warnings.keys(),
-  }
+  (evaluations.keys(), warnings.keys())
 }
 
 fn resolve(written: WrittenEvaluation, plan: Plan) -> Evaluation {
