@@ -329,14 +329,8 @@ pub fn Campaign.take_in(edit self, label: Label, output: [u8]) fails SecondVerdi
     @warnings == old @warnings
   }
 
-  if label.build != @plan.build {
-    message = wrong_build_message(label.passed, label.build)
-    return @warnings.push(Warning { rig: label.rig, test: label.test, message })
-  }
-
-  test = @plan.test_named(label.test) else {
-    message = "it failed, and is no longer in the plan"
-    if not label.passed {
+  test = judged_test(label, @plan) else {
+    if message_without_verdict(label, @plan) is some(message) {
       @warnings.push(Warning { rig: label.rig, test: label.test, message })
     }
 
@@ -344,13 +338,27 @@ pub fn Campaign.take_in(edit self, label: Label, output: [u8]) fails SecondVerdi
   }
 
   if @statuses[test] is :finished { fail SecondVerdict {} }
-  var observed = trace.parse_saved(output, @plan, test, label.passed, label.build)
-  if label.cut_short is some(reason) { observed.note_cut_short(reason) }
-  if @evidence.distrusts(label.rig) { observed.warnings.clear() }  // None of it is evidence anyway.
-
   @statuses[test] = :finished  // Even if it has been dropped: the rig time is spent.
+  observed = saved_trace(label, output, @plan, test)
   record(edit @evidence, edit @warnings, @plan, label.rig, test, observed)
   drop_redundant(edit @statuses, @plan.tests, @evidence)
+}
+
+// A saved result is no verdict if it's from the wrong build, or its test has left the plan.
+fn judged_test(label: Label, plan: Plan) -> TestId? {
+  if label.build == plan.build { plan.test_named(label.test) } else { none }
+}
+
+// Returns what the report says of such a result. A pass whose test has left isn't mentioned.
+fn message_without_verdict(label: Label, plan: Plan) -> Text? {
+  if label.build != plan.build { return wrong_build_message(label.passed, label.build) }
+  if label.passed { none } else { "it failed, and is no longer in the plan" }
+}
+
+fn saved_trace(label: Label, output: [u8], plan: Plan, test: TestId) -> Trace {
+  var observed = trace.parse_saved(output, plan, test, label.passed, label.build)
+  if label.cut_short is some(reason) { observed.note_cut_short(reason) }
+  observed
 }
 
 fn wrong_build_message(passed: Bool, build: Str) -> Text {
@@ -366,8 +374,12 @@ fn record(
   test: TestId,
   observed: Trace,
 ) {
-  for warning in observed.warnings {
-    warnings.push(Warning { rig, test: plan.tests[test].name, message: "not evidence: {warning}" })
+  // Nothing from a distrusted rig is evidence, so there's no need to say which parts aren't.
+  if not evidence.distrusts(rig) {
+    for warning in observed.warnings {
+      message = "not evidence: {warning}"
+      warnings.push(Warning { rig, test: plan.tests[test].name, message })
+    }
   }
 
   evidence.add(Run {
