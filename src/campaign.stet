@@ -32,7 +32,6 @@ pub type Campaign {
   pub readonly statuses: List<Status>,
   pub readonly rigs: List<RigState>,
   pub readonly warnings: List<Warning> = [],
-  pub readonly reconfigurations: Int = 0,
 }
   claim @statuses.size == @plan.tests.size and @rigs.size == @plan.rigs.size
   // Rule 2: the build that counts is the plan's.
@@ -232,13 +231,12 @@ pub fn Campaign.start(edit self, rig: RigId, test: TestId) {
   } else {
     @rigs[rig].activity = :configuring(test)
     @rigs[rig].setup = none
-    @reconfigurations = @reconfigurations.checked_add(1) else count_overflowed()
   }
 }
 
-fn count_overflowed() -> never { panic("no campaign has 2^63 reconfigurations") }
-
 pub fn Campaign.finish_configuring(edit self, rig: RigId) {
+  proved require rig < @rigs.size and @rigs[rig].activity is :configuring(_)
+  claim never panics
   claim every other, state in old @rigs {
     if other != rig {
       @rigs[other].setup == state.setup
@@ -263,6 +261,8 @@ fn Campaign.start_run(edit self, rig: RigId, test: TestId) {
 
 pub fn Campaign.finish_run(edit self, rig: RigId, trace: Trace) {
   require trace.fits(@plan)
+  proved require rig < @rigs.size and @rigs[rig].activity is :running(_)
+  claim never panics
 
   // A trace from the plan's build is recorded as it was read, and one from another build isn't.
   claim if trace.build != @plan.build { @evidence.runs == old @evidence.runs }
@@ -411,6 +411,8 @@ pub fn Campaign.withdraw_job(edit self, rig: RigId) {
 
 // Records that a rig couldn't do its job. The test then waits for another rig.
 pub fn Campaign.fail_job(edit self, rig: RigId, message: Str) {
+  proved require rig < @rigs.size and @rigs[rig].activity is not :idle
+  claim never panics
   claim work_left(self) < work_left(old self)
   claim @rigs[rig].setup is none
   claim if old @rigs[rig].activity is :configuring(test) | :running(test) {

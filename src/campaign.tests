@@ -6,9 +6,15 @@ fn two_rigs(tests: [Str]) -> Campaign {
 
 test "a rig is reconfigured only when the setup changes" {
   var campaign = two_rigs(["T0 air TT", "T1 air FT", "T2 sea TF"])
-  run_test(edit campaign, 0, 0, "TT=T")
-  run_test(edit campaign, 0, 1, "FT=F")
-  expect campaign.reconfigurations == 1
+  campaign.start(0, 0)
+  expect campaign.rigs[0].activity == :configuring(0)
+  campaign.finish_configuring(0)
+  campaign.finish_run(0, observing(campaign.plan, 0, "TT=T"))
+
+  campaign.start(0, 1)
+  expect campaign.rigs[0].activity == :running(1)
+  campaign.finish_run(0, observing(campaign.plan, 1, "FT=F"))
+
   campaign.start(0, 2)
   expect campaign.rigs[0].activity == :configuring(2) and campaign.rigs[0].setup is none
   expect not campaign.can_run(1, 2)

@@ -100,7 +100,7 @@ fn Dispatcher.end_job(edit self, rig: RigId, ending: JobResult) {
   require @is_awaited(rig, ending)
 
   // A panic here would end the program, and lose the report of the whole campaign.
-  claim never panics except [campaign.count_overflowed]
+  claim never panics
 
   // Rule 6: only so many jobs can end, and the rigs aren't left idle with work that they could do.
   claim steps_left(@campaign) < steps_left(old @campaign)

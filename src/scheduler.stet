@@ -11,7 +11,7 @@ data Backlog { conditions: Set<Condition> = Set(), run_time: Duration = 0s }
 // Starts a job on each idle rig that has something worth doing.
 pub fn assign_jobs(edit campaign: Campaign, prospects: Prospects) {
   proved require prospects.fits(campaign.plan)
-  claim never panics except [campaign.count_overflowed]
+  claim never panics
 
   // Rule 6: the rigs aren't all left idle while one of them could run a waiting test.
   claim not campaign.is_stalled()

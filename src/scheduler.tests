@@ -10,11 +10,13 @@ fn activities(edit campaign: Campaign) -> List<Activity> {
 }
 
 // Runs a whole campaign in which every test passes, and observes what it was predicted to.
-fn as_predicted(plan: Plan) -> Campaign {
-  var campaign = Campaign.new(plan)
+// Returns it, and how many reconfigurations it took.
+fn as_predicted(plan: Plan) -> (Campaign, Int) {
+  var campaign = Campaign.new(plan), reconfigurations = 0
   while activities(edit campaign).find_where(activity => activity is not :idle) is some(rig) {
     :running(test) = campaign.rigs[rig].activity else {
       campaign.finish_configuring(rig)
+      reconfigurations += 1
       continue
     }
 
@@ -26,27 +28,28 @@ fn as_predicted(plan: Plan) -> Campaign {
     campaign.finish_run(rig, Trace { build: "B7", passed: true, evaluations, warnings: [] })
   }
 
-  campaign
+  (campaign, reconfigurations)
 }
 
 test "of sixteen candidates for four conditions, only the five that are needed run" {
   tests = List.filled_by(16, n => "T{n} air {n.to_radix(2, 4).replace("0", "F").replace("1", "T")}")
   expression = each("a and b and c and d", "a or b or c or d", "(a or b) and (c or d)")
-  campaign = as_predicted(small_plan(expression, ["r0 air"], tests.map(test => test[..])))
+  (campaign, _) = as_predicted(small_plan(expression, ["r0 air"], tests.map(test => test[..])))
   expect campaign.evidence.pairs.size == 4 and campaign.evidence.runs.size == 5
 }
 
 test "a rig does all of one setup's work before it goes on to another" {
   tests: [Str] = ["T0 air TTT", "T1 sea FTT", "T2 air TFT", "T3 sea TTF"]
-  campaign = as_predicted(small_plan("a and b and c", ["r0 air sea"], tests))
+  (campaign, reconfigurations) = as_predicted(small_plan("a and b and c", ["r0 air sea"], tests))
   expect campaign.evidence.runs.map(run => run.test) == [0, 2, 1, 3]
-  expect campaign.reconfigurations == 2
+  expect reconfigurations == 2
 }
 
 test "a setup whose tests can all be done without is never loaded" {
   tests: [Str] = ["T0 sea FT", "T1 air TT", "T2 air FT", "T3 air TF"]
-  campaign = as_predicted(small_plan("a and b", ["r0 air sea", "r1 air sea"], tests))
-  expect campaign.reconfigurations == 1 and campaign.statuses[0] == :dropped
+  (campaign, reconfigurations) =
+    as_predicted(small_plan("a and b", ["r0 air sea", "r1 air sea"], tests))
+  expect reconfigurations == 1 and campaign.statuses[0] == :dropped
 }
 
 test "rigs take different setups at once, and the versatile one is kept for the rare setup" {
@@ -116,7 +119,7 @@ fn timed_plan(tests: [(Text, Int)]) -> Plan {
 test "two tests that share a setup are charged one reconfiguration" {
   (seconds, expected) = each((60, [2, 3]), (1859, [2, 3]), (1870, [0, 1]))
   tests: [(Text, Int)] = [("xt x T", 60), ("yf y F", 60), ("zt z T", seconds), ("zf z F", seconds)]
-  campaign = as_predicted(timed_plan(tests))
+  (campaign, _) = as_predicted(timed_plan(tests))
   expect campaign.evidence.runs.map(run => run.test) == expected
   expect campaign.statuses.count(status => status is :dropped) == 2
 }
@@ -127,11 +130,11 @@ type FewTimed = List<Timed> where it.size <= 6
 
 test "with one rig and one condition, no two tests would have taken less time" (tests: FewTimed) {
   seconds = tests.map(test => 60 * Int(test.minutes) + 1)
-  campaign = as_predicted(timed_plan(List.filled_by(tests.size, id => {
+  (campaign, reconfigurations) = as_predicted(timed_plan(List.filled_by(tests.size, id => {
     ("T{id} {tests[id].setup.name} {if tests[id].value { "T" } else { "F" }}", seconds[id])
   })))
 
-  spent = 3600 * campaign.reconfigurations + campaign.evidence.runs.sum(run => seconds[run.test])
+  spent = 3600 * reconfigurations + campaign.evidence.runs.sum(run => seconds[run.test])
   for a, first in tests {
     for b, second in tests {
       changes = if first.setup == second.setup { 1 } else { 2 }
