@@ -57,6 +57,11 @@ pub fn Driver.run(self, plan: Plan, rig: RigId, test: TestId) -> TestResult {
     }
   }
 
+  // Rule 5: a result costs the rig its setup unless the driver exited, with whatever code.
+  claim every run_process(_, _, _) returned ended {
+    if succeeds { (result.cut_short is none) == (ended.ending is :exited(_)) }
+  }
+
   // What's saved for an auditor is what the driver printed.
   claim every run_process(_, _, _) returned ended {
     if succeeds { result.output == ended.output }
