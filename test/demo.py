@@ -17,7 +17,7 @@ def the_demo_shows_four_conditions_of_five():
 
 
 @case
-def it_is_carried_on_with_a_mended_test():
+def it_is_carried_on_with_a_mended_test_and_then_without_a_rig():
     lab = Lab()
     lab.run(1, "--results", "saved", plan=PLAN, driver=DRIVER)
     lab.write("plan.json", PLAN.read_text().replace("tailwind", "tailwind-2"))
@@ -26,6 +26,13 @@ def it_is_carried_on_with_a_mended_test():
         "tailwind on iron-bird: it failed, and is no longer in the plan",
     )
     assert "mcdc: took in 6 saved results" in mended.errors and mended.errors.count(": running ") == 1
+
+    without = lab.run(1, "--results", "saved", "--distrust", "bench", driver=DRIVER).expect_in_report(
+        "Build fwc-4.2.1: 1 of 5 conditions shown",
+        "level: set aside, as bench is distrusted",
+        "slow-flight: set aside, as bench is distrusted",
+    )
+    assert "mcdc: took in 7 saved results" in without.errors
 
 
 run_cases()
