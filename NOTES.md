@@ -13,10 +13,10 @@ There are none.
 6. Unless it's interrupted or a result can't be saved, the command doesn't stop while a test that a
    trusted rig could run is waiting, and it doesn't go on forever.
 7. An expression that's written with C's operators is either read as C reads it, or refused.
-8. If a test's own trace says in time that it failed, on whatever build, the report says so. So does
-   every later report, once the failure is saved. However mcdc is held up, and however often Ctrl-C
-   is pressed within 30 seconds of the first press, no such failure is lost or gets its test run
-   again against rule 5.
+8. If a test's own trace says that it failed, on whatever build, the report says so. Once that's
+   saved, so does every later report. A failure that's printed in time is never lost, however mcdc
+   is held up, and however often Ctrl-C is pressed within 30 seconds of the first press. README.md
+   gives the limits on which failures mcdc can see.
 9. With `--results`, a result is safely in the folder that mcdc opened before it affects any job or
    the report, or else the user is told that it can't be saved. Nothing that mcdc does loses or
    changes a saved result, even if it's killed or a rig is distrusted, and no test with a saved
@@ -26,118 +26,98 @@ There are none.
 11. No evidence pair uses a run from a distrusted rig, and that rig is never touched.
 
 ## Other rules
+
+### The command line and the plan
 - If an option is repeated, the last one wins, except that every `--distrust` counts.
-- The two halves of a pair come from different tests. A test that evaluates a decision both ways
-  still needs a partner.
-- A test is "predicted to show" every condition that would change a decision's outcome if it alone
-  were flipped in one of the test's predictions, whether or not a partner is in sight. So a test
-  that has no partner still runs, and one that is predicted to show nothing is dropped at once.
-- "The same build" is the one that the plan names. Two runs on some other build aren't a pair, even
-  if they agree with each other.
-- An evaluation in which short-circuiting skipped a condition isn't evidence. The rigs have to
-  record every condition of a decision.
-- An evaluation whose outcome contradicts the expression isn't evidence, and the report says so.
 - A name that's written twice in an expression is one condition. Its name has letters, digits, `_`
   and `.`, doesn't begin with a digit, and isn't `true` or `false`. Parentheses nest almost 500
   deep.
 - A plan with an unknown field, a repeated name, an incomplete prediction or a setup that no rig has
   is refused before any rig is touched.
+
+### The schedule
+- A test whose predictions could show a condition runs even if it has no partner in sight. One that
+  is predicted to show nothing is dropped at once.
 - Every rig starts in an unknown setup, so it's configured before its first test.
 - The schedule is greedy, and not always the shortest. For each condition it runs the pair that
   would add the least rig time, and holds back the others until that falls through, even if a rig is
   idle. Two tests that one rig can run in one setup are charged one reconfiguration. A rig finishes
   its setup's wanted tests before it changes. It joins a setup that other rigs have only if the work
   there would outlast its reconfiguration.
-- A job that has begun is allowed to end, even if it's no longer needed. After Ctrl-C, a test is
-  reported as interrupted only if its run had begun.
-- A test that fails is never run again, even if its driver then exits with an error or hangs. The
-  report shows it, but the exit code depends only on the conditions.
-- A test that says it failed because mcdc stopped it has failed. The report warns that its driver
-  was cut short.
-- Damaged output that may or may not be a failure, such as a trace with two verdicts, counts as one.
-  The report has a warning too.
-- A build that's empty, or only white space such as spaces and tabs, names no build. A failure with
-  one is final, as if the field were left out, in damaged output too, and the rig keeps its setup.
-  If the trace is otherwise readable, its warning is "not evidence: the trace names no build". A
-  pass with one is on the wrong build.
-- A `test` that's empty or only white space names no test. A failure with one is this test's own, as
-  if the field were left out, in damaged output too. If the trace is otherwise readable, its one
-  warning is "not evidence: the trace names no test", even if its build is blank as well. A pass
-  with one is another test's, and so a fault of the rig.
-- Any other text but the plan's build, even `unknown`, names another build. A run there gives no
-  verdict for rule 5, so the test waits for another rig. Its one warning is "it failed on the wrong
+- A job that has begun is allowed to end, even if it's no longer needed.
+
+### Traces
+- An evaluation that can't be evidence gets a warning, and the rest of its trace still counts.
+  Unknown fields in a trace are ignored.
+- A `build` or a `test` that's only white space is blank, as an empty one is, in damaged output too.
+  If a failure with one is otherwise readable, its one warning is "not evidence: the trace names no
+  test", or else "not evidence: the trace names no build", and the rig keeps its setup. A pass with
+  a blank build is on the wrong build. One with a blank test is another test's, and so a fault.
+- A run on another build gives no verdict for rule 5. Its one warning is "it failed on the wrong
   build" or, for a pass, "it ran on the wrong build", with that build's name.
 - Output that isn't a readable trace is still a failure of its test, on the plan's build, if it has
   `"passed": false` anywhere. There are three exceptions. If that's a field of an outermost object
   whose own `test` or `build` names another, it's that one's failure, unless the output names the
   expected one too. In well-formed JSON that has a verdict of its own, only its own fields count.
   And if the plan has a condition named `passed`, that's what it means among an evaluation's values.
-- A job has no time limit without `--timeout`, so a driver that hangs holds up the campaign until
-  it's interrupted.
-- A driver's time limits count only the time in which mcdc runs freely, and not while it's
-  suspended, blocked on standard error or busy with another rig's trace. Up to a quarter of a second
-  of each hold-up can go unnoticed, and less under a short limit.
-- A driver that prints more than 1 GiB is stopped, as if it had timed out.
-- Any other error, timeout or unreadable trace is a fault of the rig, which isn't given that test
-  again and is reconfigured before its next one.
+- Damaged output that may or may not be a failure, such as a trace with two verdicts, counts as one.
+  The report has a warning too.
+
+### Drivers and faults
+- A driver is cut short if it's stopped or killed, or if something that it left running still holds
+  its output open a second after it exits. A failure that it has printed stands, even one that it
+  gave because it was stopped. The report warns that it was cut short, and its rig is reconfigured.
+- Any other run that gives an error, is cut short or has an unreadable trace is a fault of the rig,
+  which isn't given that test again and is reconfigured before its next one.
 - A rig that fails to load a setup, or reports another build in it, isn't given that setup again.
-- An evaluation that names an unknown decision or condition isn't evidence, and gets a warning. The
-  rest of its trace still counts. Unknown fields in a trace are ignored.
+- Time doesn't count against a driver while mcdc is suspended, blocked on standard error or busy
+  with another rig's trace. So an unread standard error can pause the campaign. Up to a quarter of a
+  second of each hold-up can go unnoticed, and less under a short limit.
+- A driver that prints more than 1 GiB is stopped, as if it had timed out.
 - A driver's standard error is passed on, and what `configure` prints is discarded. It has no
   terminal, so it can't ask for a password.
+
+### Stopping
 - A driver that's stopped gets SIGTERM with its process group, and all that it started is killed
   within 10 seconds. Hold-ups can stretch that to 20 seconds and one more of free time. If a driver
   is killed, so is all that it started.
-- Drivers have to be stopped and their results saved within 30 seconds of Ctrl-C, SIGTERM or SIGHUP,
-  or mcdc ends with no report. The report then has as long as its reader takes. A first Ctrl-C that
-  comes while the report is being written gives it 30 seconds.
+- After a signal, a driver whose output keeps coming gets up to a second more before its SIGTERM.
+- The 30 seconds are for stopping the drivers and saving their results. The report then has as long
+  as its reader takes. A first Ctrl-C that comes while the report is being written gives it 30
+  seconds.
 - Only Ctrl-C gets the message that mcdc is stopping, which is dropped if standard error stays full
-  for some seconds. If Ctrl-C was being ignored when mcdc started, it still is.
-- After Ctrl-C, a driver whose output keeps coming gets up to a second more before its SIGTERM.
-- A driver that exits by itself, even with an error, may leave a process running, such as a
-  simulator. mcdc leaves it alone, and it's up to the driver that the process keeps off the rig.
-- A pass is a fault of the rig if something that the driver left running still holds its output
-  open a second after it exits.
-- While nobody reads mcdc's standard error, as under a paused pager, the campaign can pause too, and
-  so can its timeouts.
+  for some seconds. Ctrl-C is ignored if it was being ignored when mcdc started.
+- A test is reported as interrupted only if its run had begun.
 
 ### With `--results`
-- Verdicts and failures on the wrong build are saved. Other faults and passes on the wrong build
-  aren't, and nor is dropping. A saved result is never held against its rig.
-- Only a driver's standard output is saved, and not its standard error. If it's stopped for printing
-  more than 1 GiB, only the output that was read is saved.
+- Faults, passes on the wrong build and dropping aren't saved. A saved result is never held against
+  its rig.
+- A driver's standard error isn't saved. If it's stopped for printing more than 1 GiB, only the
+  output that was read is saved.
 - Saved results are taken in in the order in which they counted, before any rig is touched. Their
   warnings come first, including that a driver was cut short. The count on standard error includes
   those of tests that have left the plan.
-- A test is known by its name alone. Its saved verdict counts even if today's plan would drop it, or
-  no longer has its rig.
-- The results of a test that has left the plan aren't evidence, and stay saved. Its pass isn't
-  mentioned, its failure has the one warning "it failed, and is no longer in the plan", and its
-  failure on the wrong build keeps the usual one.
-- If a result can't be saved, no more jobs start, not even the test that a rig was being configured
-  for. Those under way end, and their results are saved if they can be. The exit code is 4, even
-  after Ctrl-C, but 3 if the report is lost too.
+- A saved verdict counts even if today's plan would drop its test, or no longer has its rig.
+- The results of a test that has left the plan stay saved. Its pass isn't mentioned, its failure has
+  the one warning "it failed, and is no longer in the plan", and its failure on the wrong build
+  keeps the usual one.
+- After a result can't be saved, not even the test that a rig was being configured for starts. The
+  jobs under way end, and their results are saved if they can be. The exit code is 4, even after
+  Ctrl-C, but 3 if the report is lost too.
 - A result can't be saved if, as its save begins, the name that was given no longer leads to the
   folder that mcdc opened. If that happens while the folder is being opened, it's refused.
-- The folder is refused, with exit code 2, if it has results for another build, is in use, can't be
-  created, read or written, or has a damaged result. It has to be writable even if nothing is left
-  to run. A second verdict for one of the plan's tests, as after mixing two folders, is damage.
-- A gap among the numbered results is damage, since the lost one may be a failure. So a damaged
-  result can't just be removed. Deleting the latest results goes unnoticed.
+- The folder is refused if it can't be created, read or written, even if nothing is left to run. A
+  second verdict for one of the plan's tests, as after mixing two folders, is damage. Deleting the
+  latest results goes unnoticed.
 - mcdc's own files there are `result-NNNNNN.mcdc` and the hidden ones that it writes on the way to a
   save. An unfinished save is ignored, and all other files are left alone. A link that's named
   `.mcdc-write-check` is removed, and one that has the next result's name makes that save fail.
 - A driver that's inside the folder, as with `--results . --driver ./rig.sh`, is refused with
-  "access is denied". Stet starts no program from a folder that mcdc may write to.
+  "access is denied".
 - On a network disk, the folder's lock may keep out only an mcdc on the same machine.
 
 ### With `--distrust`
 - A rig's name has to match exactly, and may be given twice. Any saved result makes its rig's name
   known, even a failure on the wrong build or a pass of a test that has left the plan.
-- A test is listed as set aside if it passed on that rig, even if today's plan would drop it. If it
-  failed there, it's listed as failed, without its "not evidence" warnings. The warnings "it failed
-  on the wrong build" and "it failed, and is no longer in the plan" stay.
-- A failure on the wrong build is no verdict, so its test isn't set aside, and may run on another
-  rig.
-- A plan isn't refused because only a distrusted rig has some test's setup.
-- A distrusted rig's saved results are still checked, so a damaged one gets the folder refused.
+- A test is listed as set aside if it passed on that rig, even if today's plan would drop it. One
+  that only failed there on the wrong build isn't set aside, and may run on another rig.
